@@ -1,0 +1,7 @@
+// The kinds of value that a request may hold, each with its range.
+
+// A petabyte. Any JSON reader holds a number of this size exactly.
+const max_bytes = 1_000_000_000_000_000
+
+pub type ByteCount = Int where 0 <= it <= max_bytes
+pub type Name = Text where 1 <= it.char_count() <= 200
