@@ -1,24 +1,52 @@
 // Who is calling, and which rows they may reach. A statement takes each table from one of these
 // functions, and the library adds the owner's condition, so a handler can't forget it.
 
+import error
 import keys
-import sql
+import sql { Row }
 import server/auth
-import server/http { Staff }
+import server/db { Tx }
+import server/http { SignedIn, Staff }
+import server/row_ids
 import server/tables
+import server/verbs
 
 // ## Callers
 
 // In order of rank, since the library knows a role by its number.
 pub type Role = member | operator
 
-// The operator has no account, and their token is a setting.
+data AccountId is Row { id: Int }
+
+// The operator has no account, and their token is a setting. A member's is stored, as its hash.
 pub fn sign_in(request: http.SignInRequest, admin_token: keys.Key) -> auth.SignIn<Text> {
   proof = auth.verify_key("ADMIN_TOKEN", request.bearer(), admin_token) catch e {
     return auth.key_unavailable(e)
   }
 
-  auth.by_proof_lookup(proof, _ => :found("operator", Int(Role.operator)))
+  if proof is not none {
+    return auth.by_proof_lookup(proof, _ => :found("operator", Int(Role.operator)))
+  }
+
+  auth.by_hash(request.bearer(), hash => {
+    account = Accounts.whole().find_by_token<AccountId>("token_hash", hash) else return :unknown
+    :found("{account.id}", Int(Role.member))
+  })
+}
+
+// A caller whose account is open in this request's transaction.
+pub check Member { pub readonly id: Int, owner: auth.Owner }
+
+pub Member is verbs.Caller<Text> {
+  checks = ["member"]
+
+  fn admit(take by: SignedIn<Text>, _given: (), edit tx: Tx) -> Member {
+    if by.role != Int(Role.member) { fail error.forbidden("the operator has no account") }
+    owner = by.owner()
+    id = tx.one<Int>("select id from {Accounts.readable(owner)}")
+      else fail error.new(401, code: "account_closed")
+    Member { id, owner }
+  }
 }
 
 // ## Accounts
@@ -29,6 +57,13 @@ Accounts is tables.OfMember {
   name = "account"
   member_column = "id"
 }
+
+pub Accounts is row_ids.Table {
+  Key = Int
+  fn column() -> row_ids.Column { Accounts.whole().ids_in("id") }
+}
+
+pub fn Member.account(self) -> sql.Writable<Accounts> { Accounts.writable(@owner) }
 
 pub fn accounts_for_operator(operator: Staff<Text>) -> sql.Writable<Accounts, sql.Everyone> {
   Accounts.whole().for_staff(operator)

@@ -1,21 +1,62 @@
 // Accounts and their storage allowances.
+import error
 import json { Json }
 import sql { Row }
-import server/db { Tx }
+import server/auth
+import server/db { Page, Tx }
 import server/http { Created, Staff }
 import server/row
+import server/row_ids { Id }
 import server/verbs { Verbs }
-import ./access
-import ./units { ByteCount, Name }
+import ./access { Accounts, Member }
+import ./units { ByteCount, Name, Paging }
 
-pub fn add_routes(edit router: http.Router<Text>) { router.change("POST /accounts", add_account) }
+pub fn add_routes(edit router: http.Router<Text>) {
+  router.query("GET /accounts", list_accounts)
+  router.change("POST /accounts", add_account)
+  router.change("PUT /accounts/:id/allowance", set_allowance)
+
+  // A token is never stored, so a retry can't be sent the same one. It gets a new one.
+  router.change("POST /accounts/:id/token", replace_token, key: :ignored)
+  router.query("GET /me", show_own_account)
+}
+
+data Account is Json, Row { id: Id<Accounts>, name: Text, allowance_bytes: Int, used_bytes: Int }
+
+fn list_accounts(operator: Staff<Text>, edit tx: Tx, paging: Paging) -> Page<Account> {
+  tx.page<Account>(access.accounts_for_operator(operator), "id", paging.page())
+}
 
 data NewAccount is Json { name: Name, allowance_bytes: ByteCount }
-data Added is Json, Row { id: Int }
 
-fn add_account(operator: Staff<Text>, edit tx: Tx, new: NewAccount) -> Created<Added> {
-  Created(row.required(tx.execute_one<Added>("""
+fn add_account(operator: Staff<Text>, edit tx: Tx, new: NewAccount) -> Created<Account> {
+  Created(row.required(tx.execute_one<Account>("""
     insert into {access.accounts_for_operator(operator)} (name, allowance_bytes)
     values ({new.name}, {new.allowance_bytes}) returning *
     """)))
+}
+
+data NewAllowance is Json { allowance_bytes: ByteCount }
+
+fn set_allowance(operator: Staff<Text>, edit tx: Tx, id: Int, new: NewAllowance) -> Account {
+  accounts = access.accounts_for_operator(operator)
+  if new.allowance_bytes < error.found(tx.find<Account>(accounts, id)).used_bytes {
+    fail error.conflict("the account already uses more than that", code: "allowance_in_use")
+  }
+
+  tx.execute("update {accounts} set allowance_bytes = {new.allowance_bytes} where id = {id}")
+  row.required(tx.find<Account>(accounts, id))
+}
+
+// The account's last token stops working.
+fn replace_token(operator: Staff<Text>, edit tx: Tx, id: Int) -> http.Response {
+  token = auth.new_token()
+  tx.must_change(
+    "update {access.accounts_for_operator(operator)} set token_hash = {token.hash} where id = {id}"
+  )
+  http.json_with_token(201, "token", token)
+}
+
+fn show_own_account(member: Member, edit tx: Tx) -> Account {
+  row.required(tx.one<Account>("select * from {member.account()}"))
 }

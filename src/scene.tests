@@ -1,8 +1,9 @@
 // What the tests share. They run the real server beside an empty database, on a simulated network
 // and clock.
+import json
 import keys { FakeKeys }
 import server/db { Schema }
-import server/scenarios { TestClient, as_user }
+import server/scenarios { Reply, TestClient, as_user }
 import server/test_db
 import ./database
 import ./main
@@ -21,3 +22,17 @@ pub fn with_token(name: Str, token: Str) -> TestClient {
 }
 
 pub fn operator() -> TestClient { with_token("operator", admin_token) }
+
+pub data Person { id: Int, client: TestClient }
+
+pub fn join(name: Str, allowance: Int = 100) -> Person {
+  body = json.object().put("name", name).put("allowance_bytes", allowance).finish()
+  id = operator().post("/accounts", body).int_at("id")
+  token = operator().post("/accounts/{id}/token", "").text_at("token")
+  Person { id, client: with_token(name, token) }
+}
+
+pub fn Person.set_allowance(self, bytes: Int) -> Reply {
+  body = json.object().put("allowance_bytes", bytes).finish()
+  operator().put("/accounts/{@id}/allowance", body)
+}
