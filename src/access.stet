@@ -68,3 +68,26 @@ pub fn Member.account(self) -> sql.Writable<Accounts> { Accounts.writable(@owner
 pub fn accounts_for_operator(operator: Staff<Text>) -> sql.Writable<Accounts, sql.Everyone> {
   Accounts.whole().for_staff(operator)
 }
+
+// ## Photos
+
+pub type Photos {}
+
+Photos is tables.Shared {
+  name = "photo"
+  fixed = ["bytes"]
+}
+
+pub Photos is row_ids.Table {
+  Key = Int
+  fn column() -> row_ids.Column { Photos.whole().ids_in("id") }
+}
+
+// Any member may browse and save a photo for as long as its uploader shares it.
+pub fn Member.catalog(self) -> sql.Rows<Photos> {
+  Photos.rows().where("uploader_id is not null").read_only()
+}
+
+pub fn Member.held_photos(self) -> sql.Writable<Photos, sql.Everyone> {
+  Photos.rows().restrict_to("holder_id = {@id}")
+}

@@ -1,5 +1,6 @@
 // The tables, and the rules that the database keeps about their rows.
 import server/db
+import server/db_rules
 import server/idempotency_sql
 
 pub type Migrations {}
@@ -24,6 +25,24 @@ pub Migrations is db.Schema {
           used_bytes bigint not null default 0,
           constraint within_allowance check (used_bytes between 0 and allowance_bytes))
         """,
+    ),
+    db.step(
+      "create_photo",
+      """
+        create table photo (
+          id bigserial primary key,
+          title text not null,
+          bytes bigint not null check (bytes > 0),
+          uploader_id bigint references account,
+          holder_id bigint not null references account);
+        create index photo_by_uploader on photo (uploader_id, id);
+        create index photo_by_holder on photo (holder_id, id) include (bytes)
+        """,
+    ),
+    db_rules.always(
+      "charges_add_up",
+      "account",
+      "used_bytes = (select coalesce(sum(bytes), 0) from photo where holder_id = account.id)",
     ),
   ]
 }

@@ -3,6 +3,7 @@
 //
 // What must never happen, and what stops it:
 // - Someone is charged for more than their allowance. The constraint within_allowance refuses it.
+// - An account's usage isn't the sum of the photos it holds. The rule charges_add_up refuses it.
 
 import cores
 import keys
@@ -14,9 +15,11 @@ import server/http
 import ./access { Role }
 import ./accounts
 import ./database
+import ./photos
 
 fn add_routes(edit router: http.Router<Text>) {
   accounts.add_routes(edit router)
+  photos.add_routes(edit router)
   router.health("/healthz", () => true)
 }
 

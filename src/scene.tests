@@ -36,3 +36,17 @@ pub fn Person.set_allowance(self, bytes: Int) -> Reply {
   body = json.object().put("allowance_bytes", bytes).finish()
   operator().put("/accounts/{@id}/allowance", body)
 }
+
+pub fn Person.used(self) -> Int { @client.get("/me").int_at("used_bytes") }
+
+pub fn Person.try_upload(self, bytes: Int) -> Reply {
+  body = json.object().put("title", "by {@client.name}").put("bytes", bytes).finish()
+  @client.post("/photos", body)
+}
+
+pub fn Person.upload(self, bytes: Int) -> Int { @try_upload(bytes).int_at("id") }
+
+// One integer field from each item of a list in a reply.
+pub fn column(reply: Reply, list: Str, field: Str) -> List<Int> {
+  List.filled_by(reply.int_at("{list}.size"), at => reply.int_at("{list}.{at}.{field}"))
+}

@@ -1,0 +1,46 @@
+// The catalog. A photo is only a record here: its title, and how much storage it takes.
+import error
+import json { Json }
+import sql { Row }
+import server/db { Page, Tx }
+import server/http { Created }
+import server/row
+import server/row_ids { Id }
+import server/verbs { Verbs }
+import ./access { Member, Photos }
+import ./units { Name, Paging, PhotoSize }
+
+pub fn add_routes(edit router: http.Router<Text>) {
+  router.query("GET /photos", list_photos)
+  router.query("GET /photos/:id", show_photo)
+  router.change("POST /photos", upload)
+}
+
+data Photo is Json, Row { id: Id<Photos>, title: Text, bytes: Int, uploader_id: Int? }
+data Filter is http.Query { uploader_id: Int? = none }
+
+fn list_photos(member: Member, edit tx: Tx, filter: Filter, paging: Paging) -> Page<Photo> {
+  var rows = member.catalog()
+  if filter.uploader_id is some(uploader_id) { rows = rows.where("uploader_id = {uploader_id}") }
+  tx.page<Photo>(rows, "id desc", paging.page())
+}
+
+fn show_photo(member: Member, edit tx: Tx, id: Int) -> Photo {
+  error.found(tx.find<Photo>(member.catalog(), id))
+}
+
+data NewPhoto is Json { title: Name, bytes: PhotoSize }
+
+fn upload(member: Member, edit tx: Tx, new: NewPhoto) -> Created<Photo> {
+  room = row.required(tx.one<Int>("select allowance_bytes - used_bytes from {member.account()}"))
+  if new.bytes > room {
+    fail error.conflict("the photo doesn't fit in your allowance", code: "over_allowance")
+  }
+
+  tx.must_change("update {member.account()} set used_bytes = used_bytes + {new.bytes}")
+  photo = row.required(tx.execute_one<Photo>("""
+    insert into {member.held_photos()} (title, bytes, uploader_id, holder_id)
+    values ({new.title}, {new.bytes}, {member.id}, {member.id}) returning *
+    """))
+  Created(photo)
+}

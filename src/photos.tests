@@ -1,0 +1,56 @@
+import keys { KeyChecks, Keys }
+import tasks
+import server/scenarios
+import ./scene { column, join, test_keys, with_server }
+
+with scenarios
+with Keys, KeyChecks = test_keys()
+
+test "an upload is charged to its uploader, up to exactly their allowance" {
+  with_server(() => {
+    ann = join("ann", 10)
+    _ = ann.upload(6)
+    expect ann.try_upload(5).text_at("code") == "over_allowance"
+    expect ann.try_upload(0).status() == 400
+    expect ann.try_upload(4).status() == 201
+    expect ann.used() == 10
+  })
+}
+
+test "an allowance can't be cut to less than what's in use" {
+  with_server(() => {
+    ann = join("ann", 10)
+    _ = ann.upload(6)
+    expect ann.set_allowance(5).text_at("code") == "allowance_in_use"
+    expect ann.set_allowance(6).status() == 200
+  })
+}
+
+test "every member browses the catalog, newest first" {
+  with_server(() => {
+    (ann, bo) = (join("ann"), join("bo"))
+    (first, second) = (ann.upload(1), bo.upload(2))
+    expect column(bo.client.get("/photos"), "items", "id") == [second, first]
+    expect column(bo.client.get("/photos?uploader_id={ann.id}"), "items", "id") == [first]
+    expect bo.client.get("/photos/{first}").text_at("title") == "by ann"
+    expect bo.client.get("/photos/99").status() == 404
+  })
+}
+
+test "uploads at the same time can't share the same room" {
+  with_server(() => {
+    ann = join("ann", 10)
+    expect tasks.map_index(3, _ => ann.try_upload(4).status()).sorted() == [201, 201, 409]
+    expect ann.used() == 8
+  })
+}
+
+test "a retried upload is charged once, even if a reply is lost" {
+  with_server(() => {
+    ann = join("ann")
+    retrying = scene.Person { ..copy ann, client: ann.client.with_header("idempotency-key", "k") }
+    _ = simulate(only: [:lost_reply], () => retrying.try_upload(4))
+    expect retrying.try_upload(4).status() == 201
+    expect ann.used() == 4
+  })
+}
