@@ -91,3 +91,19 @@ pub fn Member.catalog(self) -> sql.Rows<Photos> {
 pub fn Member.held_photos(self) -> sql.Writable<Photos, sql.Everyone> {
   Photos.rows().restrict_to("holder_id = {@id}")
 }
+
+// ## Saves
+
+pub type Saves {}
+
+Saves is tables.OfMember {
+  name = "save"
+  member_column = "member_id"
+  mentions = ["photo_id"]
+}
+
+pub fn Member.saves(self) -> sql.Writable<Saves> { Saves.writable(@owner) }
+
+pub fn Member.saved_photos(self) -> sql.Rows<Photos> {
+  Photos.rows().where("id in (select photo_id from {Saves.readable(@owner)})").read_only()
+}

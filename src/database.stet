@@ -44,5 +44,23 @@ pub Migrations is db.Schema {
       "account",
       "used_bytes = (select coalesce(sum(bytes), 0) from photo where holder_id = account.id)",
     ),
+    // A save's id is its place in the line of a photo's savers. A holder is always one of them.
+    db.step(
+      "create_save",
+      """
+        create table save (
+          id bigserial primary key,
+          member_id bigint not null references account on delete cascade,
+          photo_id bigint not null references photo on delete cascade,
+          willing boolean not null,
+          saved_at timestamptz not null default now(),
+          unique (member_id, photo_id));
+        create index save_by_photo on save (photo_id, id);
+        create index save_by_time on save (member_id, saved_at, photo_id);
+        alter table photo add constraint holder_has_saved
+          foreign key (holder_id, id) references save (member_id, photo_id)
+          deferrable initially deferred
+        """,
+    ),
   ]
 }

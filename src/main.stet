@@ -16,10 +16,12 @@ import ./access { Role }
 import ./accounts
 import ./database
 import ./photos
+import ./saved
 
 fn add_routes(edit router: http.Router<Text>) {
   accounts.add_routes(edit router)
   photos.add_routes(edit router)
+  saved.add_routes(edit router)
   router.health("/healthz", () => true)
 }
 

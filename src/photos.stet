@@ -8,6 +8,7 @@ import server/row
 import server/row_ids { Id }
 import server/verbs { Verbs }
 import ./access { Member, Photos }
+import ./saved
 import ./units { Name, Paging, PhotoSize }
 
 pub fn add_routes(edit router: http.Router<Text>) {
@@ -42,5 +43,6 @@ fn upload(member: Member, edit tx: Tx, new: NewPhoto) -> Created<Photo> {
     insert into {member.held_photos()} (title, bytes, uploader_id, holder_id)
     values ({new.title}, {new.bytes}, {member.id}, {member.id}) returning *
     """))
+  saved.add(edit tx, member, photo.id.value, willing: true)
   Created(photo)
 }

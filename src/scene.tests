@@ -50,3 +50,17 @@ pub fn Person.upload(self, bytes: Int) -> Int { @try_upload(bytes).int_at("id") 
 pub fn column(reply: Reply, list: Str, field: Str) -> List<Int> {
   List.filled_by(reply.int_at("{list}.size"), at => reply.int_at("{list}.{at}.{field}"))
 }
+
+pub fn Person.try_save(self, photo: Int, willing: Bool) -> Reply {
+  @client.put("/saved/{photo}", json.object().put("willing", willing).finish())
+}
+
+pub fn Person.save(self, photo: Int, willing: Bool) {
+  expect @try_save(photo, willing).status() == 200
+}
+
+// A photo's status among this person's saved photos, or "gone" if it isn't one.
+pub fn Person.status_of(self, photo: Int) -> Text {
+  reply = @client.get("/saved/{photo}")
+  if reply.status() == 404 { "gone" } else { reply.text_at("status") }
+}

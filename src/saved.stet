@@ -1,0 +1,83 @@
+// A member's saved photos, which include those that they hold. Saving takes none of their
+// allowance.
+import error
+import json { Json }
+import sql { Row }
+import server/db { Page, Tx }
+import server/http
+import server/row
+import server/row_ids { Id }
+import server/verbs { Verbs }
+import ./access { Member, Photos }
+import ./units { Paging }
+
+const max_saved_photos = 20_000
+
+pub fn add_routes(edit router: http.Router<Text>) {
+  router.query("GET /saved", list_saved)
+  router.query("GET /saved/:id", show_saved)
+  router.change("PUT /saved/:id", save)
+  router.change("DELETE /saved/:id", unsave)
+}
+
+type Status is Json, Row = charged_to_you | charged_to_another
+
+data SavedPhoto is Json, Row {
+  id: Id<Photos>,
+  title: Text,
+  bytes: Int,
+  saved_at: Moment,
+  willing: Bool,
+  status: Status,
+}
+
+fn saved_by(member: Member) -> sql.Rows<SavedPhoto> {
+  """
+    select photo.id, title, bytes, saved_at, willing,
+      case when holder_id = {member.id} then 'charged_to_you' else 'charged_to_another' end as status
+    from {member.saves()} join {member.saved_photos()} on photo.id = save.photo_id
+    """
+}
+
+fn list_saved(member: Member, edit tx: Tx, paging: Paging) -> Page<SavedPhoto> {
+  tx.page<SavedPhoto>(saved_by(member), "saved_at desc, id desc", paging.page())
+}
+
+fn show_saved(member: Member, edit tx: Tx, id: Int) -> SavedPhoto {
+  error.found(tx.find<SavedPhoto>(saved_by(member), id))
+}
+
+// Puts the member at the end of the line of the photo's savers.
+pub fn add(edit tx: Tx, member: Member, photo_id: Int, willing: Bool) {
+  if row.required(tx.one<Int>("select count(*) from {member.saves()}")) >= max_saved_photos {
+    fail error.conflict("you have as many saved photos as you may", code: "too_many_saved")
+  }
+
+  tx.execute("insert into {member.saves()} (photo_id, willing) values ({photo_id}, {willing})")
+}
+
+// `willing` lets the photo be charged to the caller later, so it has no default.
+data Wish is Json { willing: Bool }
+
+// Saving a photo again only changes `willing`, and keeps the caller's place in line.
+fn save(member: Member, edit tx: Tx, id: Int, wish: Wish) -> SavedPhoto {
+  if tx.find<SavedPhoto>(saved_by(member), id) is none {
+    _ = error.found(tx.one<Int>("select id from {member.catalog()} where id = {id}"))
+    add(edit tx, member, id, wish.willing)
+  } else {
+    tx.must_change("update {member.saves()} set willing = {wish.willing} where photo_id = {id}")
+  }
+
+  show_saved(member, edit tx, id)
+}
+
+fn unsave(member: Member, edit tx: Tx, id: Int) {
+  if show_saved(member, edit tx, id).status is :charged_to_you {
+    fail error.conflict(
+      "you hold this photo, so delete it and say whether others may keep it",
+      code: "you_hold_it",
+    )
+  }
+
+  tx.must_change("delete from {member.saves()} where photo_id = {id}")
+}
