@@ -107,3 +107,27 @@ pub fn Member.saves(self) -> sql.Writable<Saves> { Saves.writable(@owner) }
 pub fn Member.saved_photos(self) -> sql.Rows<Photos> {
   Photos.rows().where("id in (select photo_id from {Saves.readable(@owner)})").read_only()
 }
+
+// ## Albums
+
+pub type Albums {}
+
+Albums is tables.OfMember {
+  name = "album"
+  member_column = "member_id"
+}
+
+pub Albums is row_ids.Table {
+  Key = Int
+  fn column() -> row_ids.Column { Albums.whole().ids_in("id") }
+}
+
+pub type Entries {}
+
+Entries is tables.OfMember {
+  name = "entry"
+  member_column = "member_id"
+}
+
+pub fn Member.albums(self) -> sql.Writable<Albums> { Albums.writable(@owner) }
+pub fn Member.entries(self) -> sql.Writable<Entries> { Entries.writable(@owner) }

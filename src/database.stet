@@ -62,5 +62,28 @@ pub Migrations is db.Schema {
           deferrable initially deferred
         """,
     ),
+    // An entry goes with its owner's save, and that goes with the photo. Nothing is left to repair
+    // then, since the cover is a mark on an entry, and positions are counted along sort_key.
+    db.step(
+      "create_album",
+      """
+        create table album (
+          id bigserial primary key,
+          member_id bigint not null references account on delete cascade,
+          title text not null,
+          unique (member_id, id));
+        create table entry (
+          member_id bigint not null,
+          album_id bigint not null,
+          photo_id bigint not null,
+          sort_key bigint not null,
+          is_cover boolean not null default false,
+          primary key (member_id, photo_id, album_id),
+          unique (member_id, album_id, sort_key) deferrable initially deferred,
+          foreign key (member_id, album_id) references album (member_id, id) on delete cascade,
+          foreign key (member_id, photo_id) references save (member_id, photo_id) on delete cascade);
+        create unique index one_cover on entry (member_id, album_id) where is_cover
+        """,
+    ),
   ]
 }

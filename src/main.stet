@@ -4,6 +4,9 @@
 // What must never happen, and what stops it:
 // - Someone is charged for more than their allowance. The constraint within_allowance refuses it.
 // - An account's usage isn't the sum of the photos it holds. The rule charges_add_up refuses it.
+// - An album shows a photo that has gone, or has one as its cover. Foreign keys remove its entry.
+// - A member reaches another's albums or saves. A statement can only name a table through
+//   access.stet.
 
 import cores
 import keys
@@ -14,6 +17,7 @@ import server/db { Db }
 import server/http
 import ./access { Role }
 import ./accounts
+import ./albums
 import ./database
 import ./photos
 import ./saved
@@ -22,6 +26,7 @@ fn add_routes(edit router: http.Router<Text>) {
   accounts.add_routes(edit router)
   photos.add_routes(edit router)
   saved.add_routes(edit router)
+  albums.add_routes(edit router)
   router.health("/healthz", () => true)
 }
 

@@ -64,3 +64,27 @@ pub fn Person.status_of(self, photo: Int) -> Text {
   reply = @client.get("/saved/{photo}")
   if reply.status() == 404 { "gone" } else { reply.text_at("status") }
 }
+
+pub fn Person.place(self, album: Int, photo: Int, position: Int? = none) -> Reply {
+  body = if position is some(at) { json.object().put("position", at) } else { json.object() }
+  @client.put("/albums/{album}/photos/{photo}", body.finish())
+}
+
+pub fn Person.add_album(self, photos: [Int]) -> Int {
+  body = json.object().put("title", "of {@client.name}").finish()
+  album = @client.post("/albums", body).int_at("id")
+  for photo in photos { expect @place(album, photo).status() == 200 }
+  album
+}
+
+pub fn Person.set_cover(self, album: Int, photo: Int) -> Reply {
+  @client.put("/albums/{album}/cover", json.object().put("photo_id", photo).finish())
+}
+
+// An album's photos in order, and its cover. Positions have to run from 1 with no gap.
+pub fn Person.album(self, album: Int) -> (List<Int>, Int?) {
+  reply = @client.get("/albums/{album}")
+  photos = column(reply, "photos", "id")
+  expect column(reply, "photos", "position") == List.filled_by(photos.size, at => at + 1)
+  (photos, reply.json_at("cover_photo_id").to_int())
+}

@@ -1,0 +1,79 @@
+import keys { KeyChecks, Keys }
+import tasks
+import server/scenarios
+import ./scene { join, test_keys, with_server }
+
+with scenarios
+with Keys, KeyChecks = test_keys()
+
+test "a photo is added or moved to the position that's asked for" {
+  with_server(() => {
+    ann = join("ann")
+    (a, b, c) = (ann.upload(1), ann.upload(1), ann.upload(1))
+    album = ann.add_album([a, b])
+    expect ann.place(album, c, 4).text_at("code") == "no_such_position"
+    expect ann.place(album, c, 0).status() == 400
+    _ = ann.place(album, c, 1)
+    expect ann.album(album) == ([c, a, b], c)
+    _ = ann.place(album, c, 2)
+    expect ann.album(album) == ([a, c, b], a)
+    _ = ann.place(album, a)
+    expect ann.album(album) == ([c, b, a], c)
+    _ = ann.place(album, a, 2)
+    expect ann.album(album) == ([c, a, b], c)
+  })
+}
+
+test "the chosen cover lasts while it's in the album, and then the first photo stands in" {
+  with_server(() => {
+    ann = join("ann")
+    (a, b, outside) = (ann.upload(1), ann.upload(1), ann.upload(1))
+    album = ann.add_album([a, b])
+    _ = ann.set_cover(album, a)
+    _ = ann.set_cover(album, b)
+    expect ann.set_cover(album, outside).status() == 404
+    _ = ann.place(album, b)
+    expect ann.album(album) == ([a, b], b)
+    expect ann.client.get("/albums").int_at("items.0.cover_photo_id") == b
+
+    expect ann.client.delete("/albums/{album}/photos/{b}").status() == 204
+    expect ann.album(album) == ([a], a)
+    _ = ann.client.delete("/albums/{album}/photos/{a}")
+    expect ann.album(album) == ([], none)
+  })
+}
+
+test "an album has only saved photos, and loses one that's no longer saved" {
+  with_server(() => {
+    (ann, bo) = (join("ann"), join("bo"))
+    photo = ann.upload(1)
+    (hers, his) = (ann.add_album([photo]), bo.add_album([]))
+    expect bo.place(his, photo).status() == 404
+    bo.save(photo, willing: false)
+    expect bo.place(hers, photo).status() == 404
+    expect bo.place(his, photo).status() == 200
+
+    _ = bo.client.delete("/saved/{photo}")
+    expect bo.album(his) == ([], none) and ann.album(hers) == ([photo], photo)
+  })
+}
+
+test "deleting an album leaves its photos saved" {
+  with_server(() => {
+    ann = join("ann")
+    photo = ann.upload(1)
+    album = ann.add_album([photo])
+    expect ann.client.delete("/albums/{album}").status() == 204
+    expect ann.client.get("/albums/{album}").status() == 404
+    expect ann.status_of(photo) == "charged_to_you"
+  })
+}
+
+test "photos that are added at the same time each get a position" {
+  with_server(() => {
+    ann = join("ann")
+    (photos, album) = (List.filled_by(3, _ => ann.upload(1)), ann.add_album([]))
+    expect tasks.map_index(3, at => ann.place(album, photos[at], 1).status()) == [200, 200, 200]
+    expect ann.album(album).0.sorted() == photos
+  })
+}
