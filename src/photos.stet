@@ -8,6 +8,7 @@ import server/row
 import server/row_ids { Id }
 import server/verbs { Verbs }
 import ./access { Member, Photos }
+import ./custody { Choice, Outcome }
 import ./saved
 import ./units { Name, Paging, PhotoSize }
 
@@ -15,6 +16,7 @@ pub fn add_routes(edit router: http.Router<Text>) {
   router.query("GET /photos", list_photos)
   router.query("GET /photos/:id", show_photo)
   router.change("POST /photos", upload)
+  router.change("DELETE /photos/:id", delete_photo)
 }
 
 data Photo is Json, Row { id: Id<Photos>, title: Text, bytes: Int, uploader_id: Int? }
@@ -45,4 +47,10 @@ fn upload(member: Member, edit tx: Tx, new: NewPhoto) -> Created<Photo> {
     """))
   saved.add(edit tx, member, photo.id.value, willing: true)
   Created(photo)
+}
+
+// Only its holder deletes a photo. Anyone else gets 404.
+fn delete_photo(member: Member, edit tx: Tx, id: Int, choice: Choice) -> Outcome {
+  _ = error.found(tx.one<Int>("select id from {member.held_photos()} where id = {id}"))
+  custody.give_up(edit tx, member, [id], choice.others)
 }

@@ -88,3 +88,8 @@ pub fn Person.album(self, album: Int) -> (List<Int>, Int?) {
   expect column(reply, "photos", "position") == List.filled_by(photos.size, at => at + 1)
   (photos, reply.json_at("cover_photo_id").to_int())
 }
+
+// `others` is "keep" or "withdraw".
+pub fn Person.delete(self, photo: Int, others: Str) -> Reply {
+  @client.delete("/photos/{photo}?others={others}")
+}
