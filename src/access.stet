@@ -108,6 +108,13 @@ pub fn Member.saved_photos(self) -> sql.Rows<Photos> {
   Photos.rows().where("id in (select photo_id from {Saves.readable(@owner)})").read_only()
 }
 
+// ## Handovers
+// These reach everyone's rows, so package.stet lets only custody.stet call them.
+
+pub fn all_accounts() -> sql.Writable<Accounts, sql.Everyone> { Accounts.whole().shared() }
+pub fn all_photos() -> sql.Writable<Photos, sql.Everyone> { Photos.rows() }
+pub fn all_saves() -> sql.Rows<Saves> { Saves.whole().shared().read_only() }
+
 // ## Albums
 
 pub type Albums {}

@@ -1,18 +1,26 @@
 // What becomes of a photo when its holder gives it up.
 import json { Json }
+import sql { Row }
 import server/db { Tx }
 import server/http
 import ./access { Member }
+import ./succession { Decision, Offer, Orphan, Rooms }
+import ./units { ByteCount, PhotoSize }
 
-pub type Others = withdraw
+const grace_period = 24h * 30
 
-// The holder has to choose, since a withdrawal can't be undone.
+// How many photos are handed over with each round of statements.
+const batch_size = 100
+
+pub type Others = keep | withdraw
+
+// The holder has to choose, since neither can be undone.
 pub data Choice is http.Query { others: Others }
 
 // How many of the photos that were given up met each end.
-pub data Outcome is Json { removed: Int }
+pub data Outcome is Json { handed_over: Int, in_grace: Int, removed: Int }
 
-// The member has to hold each of the photos.
+// The member has to hold each of the photos. Those that are listed first get holders first.
 pub fn give_up(edit tx: Tx, member: Member, photo_ids: [Int], others: Others) -> Outcome {
   held = member.held_photos()
   tx.must_change("""
@@ -21,8 +29,89 @@ pub fn give_up(edit tx: Tx, member: Member, photo_ids: [Int], others: Others) ->
     """)
 
   match others {
-    :withdraw => Outcome {
-      removed: tx.execute_and_count("delete from {held} where id = any({photo_ids})"),
+    :withdraw => {
+      removed = tx.execute_and_count("delete from {held} where id = any({photo_ids})")
+      Outcome { handed_over: 0, in_grace: 0, removed }
+    }
+    :keep => {
+      tx.execute("""
+        update {access.all_photos()}
+        set holder_id = null, uploader_id = null, grace_ends_at = now() + {grace_period}
+        where id = any({photo_ids}) and holder_id = {member.id}
+        """)
+      removed = drop_saves(edit tx, member, photo_ids)
+      handed_over = find_holders(edit tx, photo_ids)
+      Outcome { handed_over, in_grace: photo_ids.size - removed - handed_over, removed }
     }
   }
+}
+
+// Takes the photos out of the member's saves and albums. One that nobody has saved then goes at
+// once, since nobody is left who could take it over. Returns how many went.
+pub fn drop_saves(edit tx: Tx, member: Member, photo_ids: [Int]) -> Int {
+  tx.execute("delete from {member.saves()} where photo_id = any({photo_ids})")
+  tx.execute_and_count("""
+    delete from {access.all_photos()} where id = any({photo_ids}) and holder_id is null
+      and not exists (select 1 from {access.all_saves()} where save.photo_id = photo.id)
+    """)
+}
+
+// Hands over those of these photos in grace that someone can take, in order. Returns how many.
+fn find_holders(edit tx: Tx, photo_ids: [Int]) -> Int {
+  var handed_over = 0
+  for batch in photo_ids.chunks(batch_size) {
+    (photos, rooms) = load_offers(edit tx, batch)
+    handed_over += save_handovers(edit tx, succession.choose_holders(photos, rooms))
+  }
+
+  handed_over
+}
+
+data OfferRow is Row { photo_id: Int, bytes: PhotoSize, account: Int, place: Int, room: ByteCount }
+
+// A photo may have any number of savers, but only the first n with room matter in a batch of n. The
+// other photos can use up the room of n - 1 of those at most.
+fn load_offers(edit tx: Tx, photo_ids: [Int]) -> (List<Orphan>, Rooms) {
+  rows = tx.all<OfferRow>("""
+    select photo.id as photo_id, photo.bytes, offer.account, offer.place, offer.room
+    from {access.all_photos()}, lateral (
+      select account.id as account, save.id as place, allowance_bytes - used_bytes as room
+      from {access.all_saves()} join {access.all_accounts()} on account.id = save.member_id
+      where save.photo_id = photo.id and willing and allowance_bytes - used_bytes >= photo.bytes
+      order by save.id limit {photo_ids.size}) offer
+    where photo.id = any({photo_ids}) and photo.holder_id is null
+    order by array_position({photo_ids}::bigint[], photo.id)
+    """)
+
+  var photos = Map<Int, Orphan>()
+  for row in rows {
+    photos.get_or_insert(row.photo_id, Orphan {
+      id: row.photo_id,
+      bytes: row.bytes,
+      offers: [],
+    }).offers.push(Offer { account: row.account, place: row.place })
+  }
+
+  (photos.values(), Map.of(rows, row => (row.account, row.room)))
+}
+
+// Returns how many photos got a holder.
+fn save_handovers(edit tx: Tx, decisions: [Decision]) -> Int {
+  photo_ids = decisions.filter(each => each.holder is not none).map(each => each.photo_id)
+  holders = decisions.filter_map(each => each.holder)
+  if holders.is_empty() { return 0 }
+
+  tx.execute("""
+    update {access.all_photos()}
+    set holder_id = ({holders}::bigint[])[array_position({photo_ids}::bigint[], id)],
+      grace_ends_at = null
+    where id = any({photo_ids})
+    """)
+  tx.execute("""
+    update {access.all_accounts()} set used_bytes = used_bytes + (
+      select sum(photo.bytes) from {access.all_photos()}
+      where photo.id = any({photo_ids}) and photo.holder_id = account.id)
+    where id = any({holders})
+    """)
+  holders.size
 }

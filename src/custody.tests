@@ -1,5 +1,6 @@
 import keys { KeyChecks, Keys }
-import server/scenarios
+import server/scenarios { day }
+import server/test_db
 import ./scene { join, test_keys, with_server }
 
 with scenarios
@@ -31,5 +32,70 @@ test "only its holder deletes a photo, and has to choose for the others" {
     expect ann.client.delete("/photos/{photo}").status() == 400
     expect ann.delete(photo, "maybe").status() == 400
     expect ann.status_of(photo) == "charged_to_you"
+  })
+}
+
+test "a photo passes to the earliest willing saver with room, and stays in the others' albums" {
+  with_server(() => {
+    (ann, late, exact) = (join("ann"), join("late"), join("exact", 5))
+    (cramped, unwilling) = (join("cramped", 4), join("unwilling"))
+    photo = ann.upload(5)
+    unwilling.save(photo, willing: false)
+    for saver in [cramped, exact, late] { saver.save(photo, willing: true) }
+    (hers, theirs) = (ann.add_album([photo]), unwilling.add_album([photo]))
+
+    expect ann.delete(photo, "keep").int_at("handed_over") == 1
+    expect [ann, unwilling, cramped, exact, late].map(person => person.used()) == [0, 0, 0, 5, 0]
+    expect exact.status_of(photo) == "charged_to_you" and ann.status_of(photo) == "gone"
+    expect ann.album(hers) == ([], none) and unwilling.album(theirs) == ([photo], photo)
+
+    // The new holder has the same choice.
+    expect exact.delete(photo, "keep").int_at("handed_over") == 1
+    expect late.used() == 5 and exact.used() == 0
+  })
+}
+
+test "changing one's mind keeps one's place in line, but dropping the photo loses it" {
+  with_server(() => {
+    (ann, bo, cy, di) = (join("ann"), join("bo"), join("cy"), join("di"))
+    photo = ann.upload(5)
+    bo.save(photo, willing: true)
+    cy.save(photo, willing: false)
+    di.save(photo, willing: true)
+    _ = bo.client.delete("/saved/{photo}")
+    for saver in [bo, cy] { saver.save(photo, willing: true) }
+
+    _ = ann.delete(photo, "keep")
+    expect cy.status_of(photo) == "charged_to_you"
+  })
+}
+
+test "once its uploader has deleted it, a photo is only for those who had saved it" {
+  with_server(() => {
+    (ann, bo, cy) = (join("ann"), join("bo"), join("cy"))
+    photo = ann.upload(5)
+    bo.save(photo, willing: true)
+    _ = ann.delete(photo, "keep")
+    expect cy.client.get("/photos").int_at("items.size") == 0
+    expect cy.try_save(photo, willing: true).status() == 404
+    expect bo.client.get("/saved/{photo}").text_at("title") == "by ann"
+  })
+}
+
+test "a photo that nobody can take is in its grace period, until its last saver drops it" {
+  with_server(() => {
+    (ann, bo, cy) = (join("ann"), join("bo", 4), join("cy"))
+    (photo, unsaved) = (ann.upload(5), ann.upload(5))
+    bo.save(photo, willing: true)
+    cy.save(photo, willing: false)
+    expect ann.delete(unsaved, "keep").body == `{"handed_over":0,"in_grace":0,"removed":1}`
+    expect ann.delete(photo, "keep").body == `{"handed_over":0,"in_grace":1,"removed":0}`
+    expect [ann, bo, cy].all(person => person.used() == 0)
+    expect bo.client.get("/saved/{photo}").is_time_near("grace_ends_at", day * 30)
+
+    _ = bo.client.delete("/saved/{photo}")
+    expect cy.status_of(photo) == "at_risk"
+    _ = cy.client.delete("/saved/{photo}")
+    expect test_db.rows("select id from photo").is_empty()
   })
 }

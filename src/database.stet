@@ -85,5 +85,17 @@ pub Migrations is db.Schema {
         create unique index one_cover on entry (member_id, album_id) where is_cover
         """,
     ),
+    db.step(
+      "add_grace_period",
+      """
+        alter table photo
+          alter holder_id drop not null,
+          add grace_ends_at timestamptz,
+          add constraint held_or_in_grace check ((holder_id is null) <> (grace_ends_at is null)),
+          add constraint shared_by_holder
+            check (uploader_id is null or uploader_id is not distinct from holder_id);
+        create index photo_by_deadline on photo (grace_ends_at, id) where grace_ends_at is not null
+        """,
+    ),
   ]
 }

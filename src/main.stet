@@ -4,6 +4,9 @@
 // What must never happen, and what stops it:
 // - Someone is charged for more than their allowance. The constraint within_allowance refuses it.
 // - An account's usage isn't the sum of the photos it holds. The rule charges_add_up refuses it.
+// - A photo is neither charged to one account nor in its grace period, or is both. The constraint
+//   held_or_in_grace refuses it.
+// - A handover skips an earlier willing saver with room. succession.stet's claims rule that out.
 // - An album shows a photo that has gone, or has one as its cover. Foreign keys remove its entry.
 // - A member reaches another's albums or saves. A statement can only name a table through
 //   access.stet.

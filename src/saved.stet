@@ -9,6 +9,7 @@ import server/row
 import server/row_ids { Id }
 import server/verbs { Verbs }
 import ./access { Member, Photos }
+import ./custody
 import ./units { Paging }
 
 const max_saved_photos = 20_000
@@ -20,7 +21,7 @@ pub fn add_routes(edit router: http.Router<Text>) {
   router.change("DELETE /saved/:id", unsave)
 }
 
-type Status is Json, Row = charged_to_you | charged_to_another
+type Status is Json, Row = charged_to_you | charged_to_another | at_risk
 
 data SavedPhoto is Json, Row {
   id: Id<Photos>,
@@ -29,12 +30,17 @@ data SavedPhoto is Json, Row {
   saved_at: Moment,
   willing: Bool,
   status: Status,
+  grace_ends_at: Moment?,
 }
 
 fn saved_by(member: Member) -> sql.Rows<SavedPhoto> {
   """
-    select photo.id, title, bytes, saved_at, willing,
-      case when holder_id = {member.id} then 'charged_to_you' else 'charged_to_another' end as status
+    select photo.id, title, bytes, saved_at, willing, grace_ends_at,
+      case
+        when holder_id is null then 'at_risk'
+        when holder_id = {member.id} then 'charged_to_you'
+        else 'charged_to_another'
+      end as status
     from {member.saves()} join {member.saved_photos()} on photo.id = save.photo_id
     """
 }
@@ -79,5 +85,5 @@ fn unsave(member: Member, edit tx: Tx, id: Int) {
     )
   }
 
-  tx.must_change("delete from {member.saves()} where photo_id = {id}")
+  _ = custody.drop_saves(edit tx, member, [id])
 }
