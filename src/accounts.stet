@@ -9,6 +9,7 @@ import server/row
 import server/row_ids { Id }
 import server/verbs { Verbs }
 import ./access { Accounts, Member }
+import ./custody
 import ./units { ByteCount, Name, Paging }
 
 pub fn add_routes(edit router: http.Router<Text>) {
@@ -45,6 +46,7 @@ fn set_allowance(operator: Staff<Text>, edit tx: Tx, id: Int, new: NewAllowance)
   }
 
   tx.execute("update {accounts} set allowance_bytes = {new.allowance_bytes} where id = {id}")
+  custody.rescue_for(edit tx, id)
   row.required(tx.find<Account>(accounts, id))
 }
 
@@ -55,6 +57,10 @@ fn replace_token(operator: Staff<Text>, edit tx: Tx, id: Int) -> http.Response {
     "update {access.accounts_for_operator(operator)} set token_hash = {token.hash} where id = {id}"
   )
   http.json_with_token(201, "token", token)
+}
+
+pub fn room_of(edit tx: Tx, member: Member) -> Int {
+  row.required(tx.one<Int>("select allowance_bytes - used_bytes from {member.account()}"))
 }
 
 fn show_own_account(member: Member, edit tx: Tx) -> Account {

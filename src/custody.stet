@@ -56,6 +56,21 @@ pub fn drop_saves(edit tx: Tx, member: Member, photo_ids: [Int]) -> Int {
     """)
 }
 
+// Call this whenever an account gains room or becomes willing, so that no photo stays in grace
+// while someone could take it. Those that are closest to going come first.
+pub fn rescue_for(edit tx: Tx, account_id: Int) {
+  photo_ids = tx.all<Int>("""
+    select photo.id
+    from {access.all_accounts()}
+      join {access.all_saves()} on save.member_id = account.id
+      join {access.all_photos()} on photo.id = save.photo_id
+    where account.id = {account_id} and willing and grace_ends_at > now()
+      and bytes <= allowance_bytes - used_bytes
+    order by grace_ends_at, photo.id
+    """)
+  _ = find_holders(edit tx, photo_ids)
+}
+
 // Hands over those of these photos in grace that someone can take, in order. Returns how many.
 fn find_holders(edit tx: Tx, photo_ids: [Int]) -> Int {
   var handed_over = 0

@@ -1,7 +1,7 @@
 import keys { KeyChecks, Keys }
 import server/scenarios { day }
 import server/test_db
-import ./scene { join, test_keys, with_server }
+import ./scene { column, join, test_keys, with_server }
 
 with scenarios
 with Keys, KeyChecks = test_keys()
@@ -97,5 +97,29 @@ test "a photo that nobody can take is in its grace period, until its last saver 
     expect cy.status_of(photo) == "at_risk"
     _ = cy.client.delete("/saved/{photo}")
     expect test_db.rows("select id from photo").is_empty()
+  })
+}
+
+test "a photo in grace is rescued as soon as a saver is willing and has room" {
+  with_server(() => {
+    (ann, bo) = (join("ann"), join("bo", 6))
+    (a, b, c, own) = (ann.upload(5), ann.upload(5), ann.upload(1), bo.upload(5))
+    for photo in [a, b, c] { bo.save(photo, willing: photo != c) }
+    for photo in [b, a, c] { _ = ann.delete(photo, "keep") }
+
+    listed = bo.client.get("/saved/at-risk")
+    expect column(listed, "items", "id") == [b, a, c]
+    expect column(listed, "items", "bytes_short") == [4, 4, 0]
+    expect ann.client.get("/saved/at-risk").int_at("items.size") == 0
+
+    expect bo.try_save(c, willing: true).text_at("status") == "charged_to_you"
+
+    // There's now room for one of the two, and it goes to the one that's closer to its end.
+    _ = bo.delete(own, "withdraw")
+    expect bo.status_of(b) == "charged_to_you" and bo.status_of(a) == "at_risk"
+
+    expect bo.set_allowance(10).int_at("used_bytes") == 6
+    expect bo.set_allowance(11).int_at("used_bytes") == 11
+    expect bo.client.get("/saved/at-risk").int_at("items.size") == 0
   })
 }

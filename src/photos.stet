@@ -8,6 +8,7 @@ import server/row
 import server/row_ids { Id }
 import server/verbs { Verbs }
 import ./access { Member, Photos }
+import ./accounts
 import ./custody { Choice, Outcome }
 import ./saved
 import ./units { Name, Paging, PhotoSize }
@@ -35,8 +36,7 @@ fn show_photo(member: Member, edit tx: Tx, id: Int) -> Photo {
 data NewPhoto is Json { title: Name, bytes: PhotoSize }
 
 fn upload(member: Member, edit tx: Tx, new: NewPhoto) -> Created<Photo> {
-  room = row.required(tx.one<Int>("select allowance_bytes - used_bytes from {member.account()}"))
-  if new.bytes > room {
+  if new.bytes > accounts.room_of(edit tx, member) {
     fail error.conflict("the photo doesn't fit in your allowance", code: "over_allowance")
   }
 
@@ -52,5 +52,7 @@ fn upload(member: Member, edit tx: Tx, new: NewPhoto) -> Created<Photo> {
 // Only its holder deletes a photo. Anyone else gets 404.
 fn delete_photo(member: Member, edit tx: Tx, id: Int, choice: Choice) -> Outcome {
   _ = error.found(tx.one<Int>("select id from {member.held_photos()} where id = {id}"))
-  custody.give_up(edit tx, member, [id], choice.others)
+  outcome = custody.give_up(edit tx, member, [id], choice.others)
+  custody.rescue_for(edit tx, member.id)
+  outcome
 }

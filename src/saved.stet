@@ -9,6 +9,7 @@ import server/row
 import server/row_ids { Id }
 import server/verbs { Verbs }
 import ./access { Member, Photos }
+import ./accounts
 import ./custody
 import ./units { Paging }
 
@@ -16,6 +17,7 @@ const max_saved_photos = 20_000
 
 pub fn add_routes(edit router: http.Router<Text>) {
   router.query("GET /saved", list_saved)
+  router.query("GET /saved/at-risk", list_at_risk)
   router.query("GET /saved/:id", show_saved)
   router.change("PUT /saved/:id", save)
   router.change("DELETE /saved/:id", unsave)
@@ -49,6 +51,26 @@ fn list_saved(member: Member, edit tx: Tx, paging: Paging) -> Page<SavedPhoto> {
   tx.page<SavedPhoto>(saved_by(member), "saved_at desc, id desc", paging.page())
 }
 
+data AtRisk is Json, Row {
+  id: Id<Photos>,
+  title: Text,
+  bytes: Int,
+  grace_ends_at: Moment,
+  willing: Bool,
+  bytes_short: Int,  // How much more room the caller would need to hold it.
+}
+
+// The saved photos that are in their grace period, with those that will go soonest first.
+fn list_at_risk(member: Member, edit tx: Tx, paging: Paging) -> Page<AtRisk> {
+  room = accounts.room_of(edit tx, member)
+  rows: sql.Rows<AtRisk> = """
+    select photo.id, title, bytes, grace_ends_at, willing, greatest(bytes - {room}, 0) as bytes_short
+    from {member.saves()} join {member.saved_photos()} on photo.id = save.photo_id
+    where grace_ends_at is not null
+    """
+  tx.page<AtRisk>(rows, "grace_ends_at, id", paging.page())
+}
+
 fn show_saved(member: Member, edit tx: Tx, id: Int) -> SavedPhoto {
   error.found(tx.find<SavedPhoto>(saved_by(member), id))
 }
@@ -72,6 +94,7 @@ fn save(member: Member, edit tx: Tx, id: Int, wish: Wish) -> SavedPhoto {
     add(edit tx, member, id, wish.willing)
   } else {
     tx.must_change("update {member.saves()} set willing = {wish.willing} where photo_id = {id}")
+    if wish.willing { custody.rescue_for(edit tx, member.id) }
   }
 
   show_saved(member, edit tx, id)
