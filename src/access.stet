@@ -7,6 +7,7 @@ import sql { Row }
 import server/auth
 import server/db { Tx }
 import server/http { SignedIn, Staff }
+import server/jobs_sql
 import server/row_ids
 import server/tables
 import server/verbs
@@ -104,8 +105,12 @@ Saves is tables.OfMember {
 
 pub fn Member.saves(self) -> sql.Writable<Saves> { Saves.writable(@owner) }
 
+// A photo is gone from the moment that its grace period ends, even if its row hasn't been removed.
 pub fn Member.saved_photos(self) -> sql.Rows<Photos> {
-  Photos.rows().where("id in (select photo_id from {Saves.readable(@owner)})").read_only()
+  Photos.rows()
+    .where("id in (select photo_id from {Saves.readable(@owner)})")
+    .where("grace_ends_at is null or grace_ends_at > now()")
+    .read_only()
 }
 
 // ## Handovers
@@ -114,6 +119,10 @@ pub fn Member.saved_photos(self) -> sql.Rows<Photos> {
 pub fn all_accounts() -> sql.Writable<Accounts, sql.Everyone> { Accounts.whole().shared() }
 pub fn all_photos() -> sql.Writable<Photos, sql.Everyone> { Photos.rows() }
 pub fn all_saves() -> sql.Rows<Saves> { Saves.whole().shared().read_only() }
+
+pub fn grace_deadlines() -> jobs_sql.Times<Photos, tables.Nobody> {
+  jobs_sql.times(Photos.whole(), "grace_ends_at", key: "id")
+}
 
 // ## Albums
 

@@ -7,7 +7,7 @@ import server/http { Created }
 import server/row
 import server/row_ids { Id }
 import server/verbs { Verbs }
-import ./access { Albums, Member, Photos }
+import ./access { Albums, Entries, Member, Photos }
 import ./units { Name, Paging }
 
 const max_albums = 500
@@ -31,11 +31,16 @@ data AlbumPhoto is Json, Row { position: Int, id: Id<Photos>, title: Text }
 data Album { id: Id<Albums>, title: Text, cover_photo_id: Int?, photos: List<AlbumPhoto> }
 Album is Json { writes_null = true }
 
+// The entries that the member sees, which leaves out a photo whose grace period has just ended.
+fn shown_entries(member: Member) -> sql.Writable<Entries> {
+  member.entries().where("photo_id in (select id from {member.saved_photos()})")
+}
+
 // The cover is the photo that was chosen, for as long as that's in the album, and else the first.
 fn summaries(member: Member) -> sql.Rows<Summary> {
   """
     select id, title, (
-      select photo_id from {member.entries()} where entry.album_id = album.id
+      select photo_id from {shown_entries(member)} where entry.album_id = album.id
       order by is_cover desc, sort_key limit 1) as cover_photo_id
     from {member.albums()}
     """
@@ -85,10 +90,9 @@ fn place_photo(member: Member, edit tx: Tx, id: Int, photo_id: Int, place: Place
   _ = find_album(edit tx, member, id)
   _ = error.found(tx.one<Int>("select id from {member.saved_photos()} where id = {photo_id}"))
 
-  entries = member.entries()
   other_keys = tx.all<Int>("""
-    select sort_key from {entries} where album_id = {id} and photo_id <> {photo_id}
-    order by sort_key
+    select sort_key from {shown_entries(member)}
+    where album_id = {id} and photo_id <> {photo_id} order by sort_key
     """)
   if other_keys.size >= max_album_size {
     fail error.conflict("the album has as many photos as it may", code: "album_full")
@@ -96,6 +100,7 @@ fn place_photo(member: Member, edit tx: Tx, id: Int, photo_id: Int, place: Place
 
   key = key_at(other_keys, place.position else other_keys.size + 1)
     else fail error.conflict("that's past the end of the album", code: "no_such_position")
+  entries = member.entries()
   tx.execute(
     "update {entries} set sort_key = sort_key + 1 where album_id = {id} and sort_key >= {key}"
   )
@@ -114,16 +119,18 @@ fn key_at(sorted_keys: [Int], position: Int) -> Int? {
 
 // The photo stays saved.
 fn remove_photo(member: Member, edit tx: Tx, id: Int, photo_id: Int) {
-  tx.must_change("delete from {member.entries()} where album_id = {id} and photo_id = {photo_id}")
+  tx.must_change(
+    "delete from {shown_entries(member)} where album_id = {id} and photo_id = {photo_id}"
+  )
 }
 
 data Cover is Json { photo_id: Int }
 
 fn set_cover(member: Member, edit tx: Tx, id: Int, cover: Cover) -> Album {
-  entries = member.entries()
-  tx.execute("update {entries} set is_cover = false where album_id = {id} and is_cover")
-  tx.must_change(
-    "update {entries} set is_cover = true where album_id = {id} and photo_id = {cover.photo_id}"
-  )
+  tx.execute("update {member.entries()} set is_cover = false where album_id = {id} and is_cover")
+  tx.must_change("""
+    update {shown_entries(member)} set is_cover = true
+    where album_id = {id} and photo_id = {cover.photo_id}
+    """)
   show_album(member, edit tx, id)
 }

@@ -71,6 +71,13 @@ pub fn rescue_for(edit tx: Tx, account_id: Int) {
   _ = find_holders(edit tx, photo_ids)
 }
 
+// Removes each photo whose grace period is over, and with it every save and album entry.
+pub fn remove_expired() { access.grace_deadlines().when_due(remove_photo) }
+
+fn remove_photo(_owner: Text, edit tx: Tx, id: Str) {
+  tx.must_change("delete from {access.all_photos()} where id = {id}::int8 and holder_id is null")
+}
+
 // Hands over those of these photos in grace that someone can take, in order. Returns how many.
 fn find_holders(edit tx: Tx, photo_ids: [Int]) -> Int {
   var handed_over = 0

@@ -1,7 +1,7 @@
 import keys { KeyChecks, Keys }
-import server/scenarios { day }
+import server/scenarios { becomes_true, day, kill, move_clock, start, wait }
 import server/test_db
-import ./scene { column, join, test_keys, with_server }
+import ./scene { column, join, test_keys, with_server, with_server_after }
 
 with scenarios
 with Keys, KeyChecks = test_keys()
@@ -121,5 +121,48 @@ test "a photo in grace is rescued as soon as a saver is willing and has room" {
     expect bo.set_allowance(10).int_at("used_bytes") == 6
     expect bo.set_allowance(11).int_at("used_bytes") == 11
     expect bo.client.get("/saved/at-risk").int_at("items.size") == 0
+  })
+}
+
+test "a photo lasts to the end of its grace period, and then leaves every album" {
+  with_server(() => {
+    (ann, bo) = (join("ann"), join("bo"))
+    (lost, rescued, other) = (ann.upload(1), ann.upload(1), ann.upload(1))
+    for photo in [lost, rescued, other] { bo.save(photo, willing: false) }
+    album = bo.add_album([other, lost, rescued])
+    _ = bo.set_cover(album, lost)
+    for photo in [lost, rescued] { _ = ann.delete(photo, "keep") }
+
+    kill()
+    wait(day * 30 - 1m)
+    start([])
+    wait(5s)
+    expect bo.album(album) == ([other, lost, rescued], lost)
+    bo.save(rescued, willing: true)
+
+    move_clock(1m)
+    expect becomes_true(5s, () => test_db.rows("select id from photo").size == 2)
+    expect bo.album(album) == ([other, rescued], other)
+    expect bo.status_of(lost) == "gone" and bo.status_of(rescued) == "charged_to_you"
+  })
+}
+
+test "a photo can't be seen or rescued once its time is up, even before its row is removed" {
+  // This holds up the job that removes it.
+  with_server_after("create rule stuck as on delete to photo do instead nothing", () => {
+    (ann, bo) = (join("ann"), join("bo", 0))
+    (lost, a, b) = (ann.upload(1), ann.upload(1), ann.upload(1))
+    for photo in [lost, a, b] { bo.save(photo, willing: true) }
+    album = bo.add_album([lost, a])
+    _ = ann.delete(lost, "keep")
+
+    move_clock(day * 30)
+    expect bo.set_allowance(9).int_at("used_bytes") == 0
+    expect bo.try_save(lost, willing: true).status() == 404
+    expect bo.set_cover(album, lost).status() == 404
+    _ = bo.place(album, b, 2)
+    expect bo.album(album) == ([a, b], a)
+    expect bo.client.get("/saved/at-risk").int_at("items.size") == 0
+    expect test_db.rows("select id from photo").size == 3
   })
 }

@@ -2,6 +2,7 @@
 import server/db
 import server/db_rules
 import server/idempotency_sql
+import server/jobs_sql
 
 pub type Migrations {}
 
@@ -97,5 +98,6 @@ pub Migrations is db.Schema {
         create index photo_by_deadline on photo (grace_ends_at, id) where grace_ends_at is not null
         """,
     ),
+    jobs_sql.create_calls_table,
   ]
 }

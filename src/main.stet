@@ -21,6 +21,7 @@ import server/http
 import ./access { Role }
 import ./accounts
 import ./albums
+import ./custody
 import ./database
 import ./photos
 import ./saved
@@ -30,6 +31,7 @@ fn add_routes(edit router: http.Router<Text>) {
   photos.add_routes(edit router)
   saved.add_routes(edit router)
   albums.add_routes(edit router)
+  router.background(custody.remove_expired)
   router.health("/healthz", () => true)
 }
 
