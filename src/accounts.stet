@@ -9,7 +9,7 @@ import server/row
 import server/row_ids { Id }
 import server/verbs { Verbs }
 import ./access { Accounts, Member }
-import ./custody
+import ./custody { Choice, Outcome }
 import ./units { ByteCount, Name, Paging }
 
 pub fn add_routes(edit router: http.Router<Text>) {
@@ -20,6 +20,7 @@ pub fn add_routes(edit router: http.Router<Text>) {
   // A token is never stored, so a retry can't be sent the same one. It gets a new one.
   router.change("POST /accounts/:id/token", replace_token, key: :ignored)
   router.query("GET /me", show_own_account)
+  router.change("DELETE /me", close_account)
 }
 
 data Account is Json, Row { id: Id<Accounts>, name: Text, allowance_bytes: Int, used_bytes: Int }
@@ -65,4 +66,15 @@ pub fn room_of(edit tx: Tx, member: Member) -> Int {
 
 fn show_own_account(member: Member, edit tx: Tx) -> Account {
   row.required(tx.one<Account>("select * from {member.account()}"))
+}
+
+// The choice applies to all the photos that the member holds, and the oldest find holders first.
+fn close_account(member: Member, edit tx: Tx, choice: Choice) -> Outcome {
+  held = tx.all<Int>("select id from {member.held_photos()} order by id")
+  outcome = custody.give_up(edit tx, member, held, choice.others)
+
+  still_saved = tx.all<Int>("select photo_id from {member.saves()}")
+  _ = custody.drop_saves(edit tx, member, still_saved)
+  tx.must_change("delete from {member.account()}")
+  outcome
 }

@@ -1,5 +1,6 @@
 import keys { KeyChecks, Keys }
 import server/scenarios { anonymous }
+import server/test_db
 import ./scene { join, operator, test_keys, with_server }
 
 with scenarios
@@ -36,4 +37,43 @@ test "only the operator lists accounts and sets allowances, and has no account" 
     expect operator().get("/accounts").int_at("items.0.allowance_bytes") == 20
     expect operator().get("/me").status() == 403
   })
+}
+
+test "closing an account shares out its photos, oldest first, within each saver's room" {
+  with_server(() => {
+    (ann, bo, cy) = (join("ann"), join("bo", 10), join("cy", 6))
+    photos = [6, 6, 6, 4, 1].map(bytes => ann.upload(bytes))
+    for photo in photos[..4] {
+      for saver in [bo, cy] { saver.save(photo, willing: true) }
+    }
+
+    expect ann.client.delete("/me").status() == 400
+    expect ann.close("keep").body == `{"handed_over":3,"in_grace":1,"removed":1}`
+    expect photos.map(photo => bo.status_of(photo))
+      == ["charged_to_you", "charged_to_another", "at_risk", "charged_to_you", "gone"]
+    expect bo.used() == 10 and cy.used() == 6
+    expect ann.client.get("/me").status() == 401
+  })
+}
+
+test "closing an account can withdraw what it holds, but not what it only saved" {
+  with_server(() => {
+    (ann, bo) = (join("ann"), join("bo"))
+    (hers, his, in_grace) = (ann.upload(1), bo.upload(2), bo.upload(4))
+    bo.save(hers, willing: true)
+    for photo in [his, in_grace] { ann.save(photo, willing: false) }
+    _ = bo.delete(in_grace, "keep")
+    _ = ann.add_album([hers, his, in_grace])
+    album = bo.add_album([hers, his])
+
+    expect ann.close("withdraw").int_at("removed") == 1
+    expect bo.album(album) == ([his], his) and bo.used() == 2
+    expect test_db.rows("select id from photo") == [[some("{his}")]]
+    expect test_db.rows("select id from album") == [[some("{album}")]]
+    expect test_db.rows("select name from account") == [[some("bo")]]
+  })
+}
+
+test "an account with nothing in it can be closed" {
+  with_server(() => { expect join("ann").close("keep").status() == 200 })
 }

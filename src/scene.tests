@@ -99,3 +99,5 @@ pub fn Person.album(self, album: Int) -> (List<Int>, Int?) {
 pub fn Person.delete(self, photo: Int, others: Str) -> Reply {
   @client.delete("/photos/{photo}?others={others}")
 }
+
+pub fn Person.close(self, others: Str) -> Reply { @client.delete("/me?others={others}") }
