@@ -77,3 +77,15 @@ test "photos that are added at the same time each get a position" {
     expect ann.album(album).0.sorted() == photos
   })
 }
+
+test "nobody else can set an album's cover, even to a photo that they have saved" {
+  with_server(() => {
+    (ann, bo) = (join("ann"), join("bo"))
+    (a, b) = (ann.upload(1), ann.upload(1))
+    album = ann.add_album([a, b])
+    _ = ann.set_cover(album, b)
+    bo.save(a, willing: true)
+    expect bo.set_cover(album, a).status() == 404
+    expect ann.album(album) == ([a, b], b)
+  })
+}
