@@ -147,3 +147,11 @@ Entries is tables.OfMember {
 
 pub fn Member.albums(self) -> sql.Writable<Albums> { Albums.writable(@owner) }
 pub fn Member.entries(self) -> sql.Writable<Entries> { Entries.writable(@owner) }
+
+// Leaves out the entries for a photo whose grace period has just ended, as `saved_photos` does.
+pub fn Member.shown_entries(self) -> sql.Writable<Entries> {
+  @entries().where("""
+    not exists (
+      select 1 from {Photos.rows()} where photo.id = entry.photo_id and photo.grace_ends_at <= now())
+    """)
+}

@@ -20,7 +20,9 @@ pub fn add_routes(edit router: http.Router<Text>) {
   // A token is never stored, so a retry can't be sent the same one. It gets a new one.
   router.change("POST /accounts/:id/token", replace_token, key: :ignored)
   router.query("GET /me", show_own_account)
-  router.change("DELETE /me", close_account)
+
+  // This may pass on thousands of photos, or remove them from everyone's albums.
+  router.with(http.Options { time_limit: 5m }, slow => slow.change("DELETE /me", close_account))
 }
 
 data Account is Json, Row { id: Id<Accounts>, name: Text, allowance_bytes: Int, used_bytes: Int }

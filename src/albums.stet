@@ -7,7 +7,7 @@ import server/http { Created }
 import server/row
 import server/row_ids { Id }
 import server/verbs { Verbs }
-import ./access { Albums, Entries, Member, Photos }
+import ./access { Albums, Member, Photos }
 import ./units { Name, Paging }
 
 const max_albums = 500
@@ -31,17 +31,14 @@ data AlbumPhoto is Json, Row { position: Int, id: Id<Photos>, title: Text }
 data Album { id: Id<Albums>, title: Text, cover_photo_id: Int?, photos: List<AlbumPhoto> }
 Album is Json { writes_null = true }
 
-// The entries that the member sees, which leaves out a photo whose grace period has just ended.
-fn shown_entries(member: Member) -> sql.Writable<Entries> {
-  member.entries().where("photo_id in (select id from {member.saved_photos()})")
-}
-
 // The cover is the photo that was chosen, for as long as that's in the album, and else the first.
 fn summaries(member: Member) -> sql.Rows<Summary> {
+  entries = member.shown_entries()
   """
-    select id, title, (
-      select photo_id from {shown_entries(member)} where entry.album_id = album.id
-      order by is_cover desc, sort_key limit 1) as cover_photo_id
+    select id, title, coalesce(
+      (select photo_id from {entries} where entry.album_id = album.id and is_cover),
+      (select photo_id from {entries} where entry.album_id = album.id order by sort_key limit 1)
+    ) as cover_photo_id
     from {member.albums()}
     """
 }
@@ -91,7 +88,7 @@ fn place_photo(member: Member, edit tx: Tx, id: Int, photo_id: Int, place: Place
   _ = error.found(tx.one<Int>("select id from {member.saved_photos()} where id = {photo_id}"))
 
   other_keys = tx.all<Int>("""
-    select sort_key from {shown_entries(member)}
+    select sort_key from {member.shown_entries()}
     where album_id = {id} and photo_id <> {photo_id} order by sort_key
     """)
   if other_keys.size >= max_album_size {
@@ -120,7 +117,7 @@ fn key_at(sorted_keys: [Int], position: Int) -> Int? {
 // The photo stays saved.
 fn remove_photo(member: Member, edit tx: Tx, id: Int, photo_id: Int) {
   tx.must_change(
-    "delete from {shown_entries(member)} where album_id = {id} and photo_id = {photo_id}"
+    "delete from {member.shown_entries()} where album_id = {id} and photo_id = {photo_id}"
   )
 }
 
@@ -129,7 +126,7 @@ data Cover is Json { photo_id: Int }
 fn set_cover(member: Member, edit tx: Tx, id: Int, cover: Cover) -> Album {
   tx.execute("update {member.entries()} set is_cover = false where album_id = {id} and is_cover")
   tx.must_change("""
-    update {shown_entries(member)} set is_cover = true
+    update {member.shown_entries()} set is_cover = true
     where album_id = {id} and photo_id = {cover.photo_id}
     """)
   show_album(member, edit tx, id)

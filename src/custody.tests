@@ -166,3 +166,22 @@ test "a photo can't be seen or rescued once its time is up, even before its row 
     expect test_db.rows("select id from photo").size == 3
   })
 }
+
+// Accounts 2 to 121 each have room for one photo, and have saved all 150, in that order.
+test "a long line of savers is followed to its end, across batches" {
+  setup: Sql = """
+    do $$ begin
+    insert into account (name, allowance_bytes, used_bytes) values ('ann', 150, 150);
+    insert into account (name, allowance_bytes) select 'saver', 1 from generate_series(1, 120);
+    insert into photo (title, bytes, holder_id) select 'x', 1, 1 from generate_series(1, 150);
+    insert into save (member_id, photo_id, willing)
+      select account.id, photo.id, true from account, photo order by account.id;
+    end $$
+    """
+  with_server_after(setup, () => {
+    token = scene.operator().post("/accounts/1/token", "").text_at("token")
+    expect scene.with_token("ann", token).delete("/me?others=keep").body
+      == `{"handed_over":120,"in_grace":30,"removed":0}`
+    expect test_db.rows("select id from photo where holder_id = id + 1").size == 120
+  })
+}

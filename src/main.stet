@@ -53,6 +53,13 @@ pub fn main() {
   // Transactions behave as if they ran one at a time, across all copies of the server. So what a
   // handler has checked is still true when it commits.
   var opened = db.open_from_settings(db.all_serializable())
+
+  // Closing a full account takes seconds, and conflicts with its savers' writes. If it keeps
+  // losing to them they wait, for long enough that it can finish.
+  opened.max_write_pause = 15s
+
+  // A handover reads many members' rows, so it can take many tries while a photo is popular.
+  opened.max_attempts = 50
   opened.migrate<database.Migrations>()
 
   // Up to four cores serve requests. They share what's created above, and the database's

@@ -1,0 +1,128 @@
+#!/usr/bin/env python3
+"""Runs the built server with an account that's at every quota, and closes it under load."""
+import json, os, signal, subprocess, threading, time, urllib.error, urllib.request
+
+ADMIN = "the operator's token for this script"
+PHOTOS, ALBUMS, ALBUM_SIZE, HEIRS, FANS = 20_000, 500, 1000, 5, 20_000
+
+
+def sql(statements):
+    command = ["psql", os.environ["DATABASE_URL"], "-qAt", "-v", "ON_ERROR_STOP=1", "-c", statements]
+    return subprocess.run(command, check=True, stdout=subprocess.PIPE, text=True).stdout.strip()
+
+
+def call(token, method, path, body=None, status=200, quiet=False):
+    headers = {"authorization": f"Bearer {token}", "content-type": "application/json"}
+    data = None if body is None else json.dumps(body).encode()
+    request = urllib.request.Request(os.environ["URL"] + path, data, headers, method=method)
+    began = time.time()
+    try:
+        reply = urllib.request.urlopen(request, timeout=300)
+    except urllib.error.HTTPError as refusal:
+        reply = refusal
+    text = reply.read()
+    if not quiet:
+        print(f"{time.time() - began:6.2f} s  {method} {path} {reply.status}", flush=True)
+    assert reply.status == status, (method, path, reply.status, text)
+    return json.loads(text) if text else None
+
+
+def join(name, allowance):
+    body = {"name": name, "allowance_bytes": allowance}
+    account = call(ADMIN, "POST", "/accounts", body, 201, quiet=True)["id"]
+    return call(ADMIN, "POST", f"/accounts/{account}/token", status=201, quiet=True)["token"]
+
+
+def wait_until_up():
+    for _ in range(300):
+        try:
+            return urllib.request.urlopen(os.environ["URL"] + "/healthz")
+        except OSError:
+            time.sleep(0.1)
+    raise SystemExit("the server didn't start")
+
+
+def fill():
+    """Account 1 holds every photo, each heir has saved them all, and the fans have saved photo 1."""
+    sql(f"""
+        insert into photo (title, bytes, uploader_id, holder_id)
+          select repeat('📷', 200), 1, 1, 1 from generate_series(1, {PHOTOS});
+        update account set used_bytes = {PHOTOS} where id = 1;
+        insert into save (member_id, photo_id, willing)
+          select member, photo.id, true from generate_series(1, {1 + HEIRS}) member, photo order by 1;
+        insert into account (name, allowance_bytes) select 'fan', 0 from generate_series(1, {FANS});
+        insert into save (member_id, photo_id, willing) select id, 1, true from account where name = 'fan';
+        analyze account, photo, save, album, entry""")
+    sql(f"""
+        insert into album (member_id, title) select 1, repeat('📷', 200) from generate_series(1, {ALBUMS});
+        insert into entry (member_id, album_id, photo_id, sort_key)
+          select 1, id, n, n from album, generate_series(1, {ALBUM_SIZE}) n;
+        analyze account, photo, save, album, entry""")
+
+
+def check_quotas(ann):
+    def refusal(method, path, body):
+        return call(ann, method, path, body, 409)["code"]
+
+    assert refusal("POST", "/photos", {"title": "x", "bytes": 1}) == "too_many_saved"
+    assert refusal("POST", "/albums", {"title": "x"}) == "too_many_albums"
+    assert refusal("PUT", f"/albums/1/photos/{PHOTOS}", {}) == "album_full"
+    assert call(ann, "GET", "/me")["used_bytes"] == PHOTOS
+
+
+def use_each_route(ann):
+    for path in ["/photos", "/saved", "/albums"]:
+        assert len(call(ann, "GET", path)["items"]) == 100
+    moved = call(ann, "PUT", f"/albums/1/photos/{ALBUM_SIZE}", {"position": 1})
+    assert [photo["id"] for photo in moved["photos"]] == [ALBUM_SIZE, *range(1, ALBUM_SIZE)]
+    call(ann, "PUT", "/albums/1/cover", {"photo_id": 1})
+    assert call(ann, "DELETE", "/photos/1?others=withdraw")["removed"] == 1
+    assert call(ann, "GET", "/albums/1")["cover_photo_id"] == ALBUM_SIZE
+    call(ann, "DELETE", "/albums/2", status=204)
+
+
+def close_under_load(ann, heirs):
+    """The heirs' accounts are written all the while, which conflicts with the handovers."""
+    done, failures = threading.Event(), []
+
+    def meddle(account):
+        try:
+            while not done.wait(0.05):
+                call(ADMIN, "PUT", f"/accounts/{account}/allowance", {"allowance_bytes": 3000}, quiet=True)
+        except AssertionError as failure:
+            failures.append(failure)
+
+    threads = [threading.Thread(target=meddle, args=(2 + at,)) for at in range(HEIRS)]
+    for thread in threads:
+        thread.start()
+    try:
+        outcome = call(ann, "DELETE", "/me?others=keep")
+    finally:
+        done.set()
+        for thread in threads:
+            thread.join()
+
+    assert not failures, failures
+    assert outcome == {"handed_over": 15_000, "in_grace": 4999, "removed": 0}, outcome
+    assert sql("select count(*) from photo where holder_id = 2 + (id - 2) / 3000") == "15000"
+    assert call(heirs[0], "GET", "/saved/at-risk")["items"][0]["id"] == 15_002
+    assert call(ADMIN, "PUT", "/accounts/2/allowance", {"allowance_bytes": 10**15})["used_bytes"] == 7999
+    assert call(heirs[0], "DELETE", "/me?others=withdraw")["removed"] == 7999
+
+
+environment = {**os.environ, "ADMIN_TOKEN": ADMIN}
+with open("server.log", "w") as log:
+    server = subprocess.Popen([os.environ["PROGRAM"]], env=environment, stderr=log)
+try:
+    wait_until_up()
+    ann, heirs = join("ann", 10**15), [join("heir", 3000) for _ in range(HEIRS)]
+    fill()
+    check_quotas(ann)
+    use_each_route(ann)
+    close_under_load(ann, heirs)
+except BaseException:
+    subprocess.run("grep -v audit: server.log | tail -20", shell=True)
+    raise
+finally:
+    server.send_signal(signal.SIGTERM)
+    server.wait()
