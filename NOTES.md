@@ -19,3 +19,23 @@
 5. A photo that's withdrawn from everyone, or whose grace period is over, is in nobody's albums.
 6. An album's cover is one of its own photos, and when a photo goes the others keep their order.
 7. Nobody sees or changes my albums or my saved photos, and nobody but its holder deletes a photo.
+
+## Other rules
+- Every member can browse and save a photo until its uploader deletes it or leaves. After that only
+  those who had already saved it can see it, and a saver who drops it can't get it back.
+- A saver's place in line is when they saved the photo. Changing `willing` keeps that place, and
+  dropping the photo loses it.
+- `willing` only matters for future handovers. To stop holding a photo, its holder deletes it.
+- A holder who lets others keep a photo loses it from their own saves and albums.
+- A photo that nobody else has saved goes at once, as does one in grace whose last saver drops it.
+- When an account closes, its oldest photos find holders first. One that doesn't fit anywhere
+  doesn't hold up a smaller one.
+- A photo in grace is handed over as soon as a saver is willing and has room, as after they delete a
+  photo or their allowance is raised. Those closest to their deadline go first. So a member who
+  frees room for an upload should first stop being willing to hold the photos at risk.
+- A photo that's rescued and later given up again gets a new 30 days.
+- An album with no chosen cover, or whose cover has gone, shows its first photo. An empty one has none.
+- An allowance can't be cut below what the account uses.
+- A member may have 20,000 saved photos, counting those they hold, and 500 albums of 1,000 photos.
+  A name or a title has 1 to 200 characters, and a size or an allowance is at most 10^15 bytes.
+- The operator manages accounts, but has none, and can't browse photos or albums.

@@ -1,3 +1,82 @@
 # Who Keeps the Photo
 
-A photo catalog, served over HTTP and kept in Postgres. SPEC.md says what it's for.
+A photo catalog, served over HTTP and kept in Postgres. A photo can be in many people's albums, but
+counts against one person's allowance. When that holder deletes it or closes their account, they
+either withdraw it from everyone or let its savers keep it. It then passes to the earliest willing
+saver with room. If there's none, it's at risk for 30 days, and then goes. Only records are kept,
+and no image data. NOTES.md has the finer rules and the open questions.
+
+## Running it
+Set `DATABASE_URL` to an empty database on Postgres 14 or later. `HOST` and `PORT` default to
+127.0.0.1 and 8080. Several copies may share the database.
+
+    stet build
+    export ADMIN_TOKEN=$(openssl rand -hex 16)
+    tmp/main &
+
+Once it's listening, this has Ann leave, and her photo pass to Bo:
+
+    api() { who=$1 method=$2 route=$3; shift 3
+      curl -s -w '\n' -X $method "127.0.0.1:8080$route" -H "Authorization: Bearer $who" "$@"; }
+    api $ADMIN_TOKEN POST /accounts --json '{"name": "Ann", "allowance_bytes": 5000}'
+    api $ADMIN_TOKEN POST /accounts --json '{"name": "Bo", "allowance_bytes": 5000}'
+    ann=$(api $ADMIN_TOKEN POST /accounts/1/token | cut -d'"' -f4)
+    bo=$(api $ADMIN_TOKEN POST /accounts/2/token | cut -d'"' -f4)
+
+    api $ann POST /photos --json '{"title": "Harbor", "bytes": 3000}'
+    api $bo PUT /saved/1 --json '{"willing": false}'
+    api $ann DELETE '/me?others=keep'                  # "in_grace":1
+    api $bo GET /saved/at-risk                         # Harbor, and when it will go
+    api $bo PUT /saved/1 --json '{"willing": true}'    # "status":"charged_to_you"
+
+## Routes
+| The operator sends | With | To |
+|-|-|-|
+| `POST /accounts` | `name`, `allowance_bytes` | Add an account |
+| `POST /accounts/:id/token` | | Get its token, which ends the last one |
+| `PUT /accounts/:id/allowance` | `allowance_bytes` | Change its allowance |
+| `GET /accounts` | | List the accounts and their usage |
+
+| A member sends | With | To |
+|-|-|-|
+| `GET /me` | | See their allowance and usage |
+| `DELETE /me` | `?others=keep` or `withdraw` | Close their account |
+| `POST /photos` | `title`, `bytes` | Share a photo, which is charged to them |
+| `GET /photos`, `GET /photos/:id` | Optional `?uploader_id=` on the list | Browse the catalog |
+| `DELETE /photos/:id` | `?others=keep` or `withdraw` | Give up a photo that they hold |
+| `PUT /saved/:id` | `willing` | Save a photo, and say whether they'd hold it |
+| `DELETE /saved/:id` | | Drop a photo that they don't hold |
+| `GET /saved`, `GET /saved/:id` | | See each one's `status`: `charged_to_you`, `charged_to_another` or `at_risk` |
+| `GET /saved/at-risk` | | See those in grace, soonest first, with `grace_ends_at` and the room that they lack, `bytes_short` |
+| `POST /albums` | `title` | Add an album |
+| `GET /albums`, `GET /albums/:id`, `DELETE /albums/:id` | | List, see or delete their albums |
+| `PUT /albums/:id/photos/:photo_id` | `position` from 1, or `{}` for last | Add or move a saved photo |
+| `DELETE /albums/:id/photos/:photo_id` | | Take it out of the album |
+| `PUT /albums/:id/cover` | `photo_id` | Choose the cover |
+
+Giving up photos replies with how many were `handed_over`, left `in_grace` and `removed`. A list has
+up to 100 `items`, and takes `limit`, and the last page's `next` as `after`. A failure has an `error`
+and often a `code`. A write may carry an `Idempotency-Key`, so that it's safe to retry.
+
+## How sure it is
+**Proved,** of the function that chooses new holders (src/succession.stet), for any photos, willing
+savers and room that it's given:
+- Each photo in turn goes to the earliest of its willing savers who still has room. It's left
+  without a holder only if none has.
+- Nobody is given more in all than they had room for, or a photo that they didn't offer to hold.
+
+Finding those savers and their room in the database, and saving the choice, are only tested.
+
+**Checked by the database on every commit:**
+- A photo has one holder or a grace deadline, and never both.
+- An account's usage is the sum of the photos that it holds, and is within its allowance.
+- An album has only photos that exist and that its owner has saved, and any chosen cover is one of them.
+
+**Only tested:** when a grace period ends, rescues, album order, the stand-in cover, and who may see
+or change what. The tests compare the server with a plain model, race its callers, crash it as an
+account closes, and close an account that's at every quota while others write.
+
+Closing an account is one transaction. With 20,000 photos it took 3 s when each had 5 other savers.
+With 100 it took 8 s to pass them on, and 38 s to withdraw them. Other writes may have to wait for
+it. One that needs over 15 s can fail with 503 on a busy server, and then changes nothing. Deleting
+some of the photos first makes it shorter.

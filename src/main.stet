@@ -6,7 +6,11 @@
 // - An account's usage isn't the sum of the photos it holds. The rule charges_add_up refuses it.
 // - A photo is neither charged to one account nor in its grace period, or is both. The constraint
 //   held_or_in_grace refuses it.
-// - A handover skips an earlier willing saver with room. succession.stet's claims rule that out.
+// - A handover skips an earlier willing saver with room. succession.stet proves the choice, and
+//   model.tests tests the statements around it.
+// - A photo is lost though a saver could hold it. Whatever gives an account room, or makes it
+//   willing, has to call custody.rescue_for. Only tests check that, so add a new way to
+//   model.tests.
 // - An album shows a photo that has gone, or has one as its cover. Foreign keys remove its entry.
 // - A member reaches another's albums or saves. A statement can only name a table through
 //   access.stet.
