@@ -99,5 +99,61 @@ pub Migrations is db.Schema {
         """,
     ),
     jobs_sql.create_calls_table,
+    // No commit leaves a photo in grace while a saver is willing and has room. There's a trigger
+    // for each kind of write that could. They rely on the writers being serializable.
+    //
+    // db_rules doesn't suit this rule. `always` can't read the clock, and with `on_update` all
+    // writers take turns, and closing a full account takes over three times as long.
+    db.step(
+      "no_photo_stranded",
+      """
+        create function refuse_stranded() returns trigger language plpgsql as $$
+        declare
+          orphan photo;
+          is_stranded boolean;
+        begin
+          if tg_table_name = 'account' then
+            is_stranded = exists (
+              select from account join save on save.member_id = account.id
+                join photo on photo.id = save.photo_id
+              where account.id = new.id and willing and grace_ends_at > now()
+                and bytes <= allowance_bytes - used_bytes);
+          elsif tg_table_name = 'photo' then
+            -- Most have been handed over by now, so read the photo before any of its savers.
+            select * into orphan from photo where id = new.id;
+            if orphan.grace_ends_at > now() then
+              is_stranded = exists (
+                select from save join account on account.id = save.member_id
+                where photo_id = orphan.id and willing
+                  and orphan.bytes <= allowance_bytes - used_bytes);
+            end if;
+          else
+            select * into orphan from photo where id = new.photo_id;
+            if orphan.grace_ends_at > now() then
+              is_stranded = exists (
+                select from save join account on account.id = save.member_id
+                where save.id = new.id and willing
+                  and orphan.bytes <= allowance_bytes - used_bytes);
+            end if;
+          end if;
+
+          if is_stranded then
+            raise check_violation using constraint = tg_name, message = 'this breaks ' || tg_name;
+          end if;
+          return null;
+        end $$;
+
+        create constraint trigger no_photo_stranded after update on account
+          deferrable initially deferred for each row
+          when (new.allowance_bytes - new.used_bytes > old.allowance_bytes - old.used_bytes)
+          execute function refuse_stranded();
+        create constraint trigger no_photo_stranded after update on photo
+          deferrable initially deferred for each row when (new.holder_id is null)
+          execute function refuse_stranded();
+        create constraint trigger no_photo_stranded after insert or update on save
+          deferrable initially deferred for each row when (new.willing)
+          execute function refuse_stranded()
+        """,
+    ),
   ]
 }

@@ -9,8 +9,8 @@
 // - A handover skips an earlier willing saver with room. succession.stet proves the choice, and
 //   model.tests tests the statements around it.
 // - A photo is lost though a saver could hold it. Whatever gives an account room, or makes it
-//   willing, has to call custody.rescue_for. Only tests check that, so add a new way to
-//   model.tests.
+//   willing, has to call custody.rescue_for. The rule no_photo_stranded refuses a commit that
+//   forgot to.
 // - An album shows a photo that has gone, or has one as its cover. Foreign keys remove its entry.
 // - A member reaches another's albums or saves. A statement can only name a table through
 //   access.stet.

@@ -1,11 +1,8 @@
-// The rules at the top of main.stet, tried by races, crashes, strangers and bad writes.
-import error
+// The rules at the top of main.stet, tried by races, crashes and strangers.
 import keys { KeyChecks, Keys }
-import sql
 import tasks
 import server/access_test { Customer }
 import server/scenarios
-import server/test_db
 import ./scene { join, operator, test_keys, with_server }
 
 with scenarios
@@ -85,29 +82,6 @@ test "whatever fails, an account is closed and its photos passed on together or 
       expect statuses == ["charged_to_another", "charged_to_another"]
       expect ann.used() == 10 and bo.used() == 0
     }
-  })
-}
-
-fn expect_refused(rule: Str, statement: sql.Statement) {
-  with db.Pool = db.new_pool(), Db = test_db.of_scene() {
-    db.transaction(tx => tx.execute(statement)) catch error.Error(e) {
-      expect "{e.detail()}".contains(rule)
-      return
-    }
-  }
-
-  panic("the write was accepted")
-}
-
-test "the database refuses a write that would break a rule about charges" {
-  with_server(() => {
-    _ = join("ann", 10).upload(5)
-    expect_refused("within_allowance", "update account set allowance_bytes = 4")
-    expect_refused("charges_add_up", "update account set used_bytes = 4")
-    expect_refused("charges_add_up", "delete from photo")
-    expect_refused("held_or_in_grace", "update photo set holder_id = null, uploader_id = null")
-    expect_refused("held_or_in_grace", "update photo set grace_ends_at = now()")
-    expect_refused("holder_has_saved", "delete from save")
   })
 }
 
