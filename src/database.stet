@@ -155,5 +155,47 @@ pub Migrations is db.Schema {
           execute function refuse_stranded()
         """,
     ),
+    db.step(
+      "holder_is_willing",
+      """
+        create function refuse_unwilling() returns trigger language plpgsql as $$
+        begin
+          if not exists (
+            select from save where member_id = new.holder_id and photo_id = new.id and willing
+          ) then
+            raise check_violation using constraint = tg_name, message = 'this breaks ' || tg_name;
+          end if;
+          return null;
+        end $$;
+
+        create trigger holder_is_willing after update on photo for each row
+          when (new.holder_id is not null and new.holder_id is distinct from old.holder_id)
+          execute function refuse_unwilling()
+        """,
+    ),
+    // While it has savers, a photo in grace stays until its deadline, and after that it's past
+    // rescue. The delete is checked before it happens, since it takes the saves with it.
+    db.step(
+      "grace_runs_its_course",
+      """
+        create function refuse_if_saved() returns trigger language plpgsql as $$
+        begin
+          if exists (select from save where photo_id = old.id) then
+            raise check_violation using constraint = tg_name, message = 'this breaks ' || tg_name;
+          end if;
+          return coalesce(new, old);
+        end $$;
+
+        create trigger not_removed_early before delete on photo for each row
+          when (old.grace_ends_at > now())
+          execute function refuse_if_saved();
+        create trigger grace_not_shortened before update on photo for each row
+          when (new.grace_ends_at < old.grace_ends_at)
+          execute function refuse_if_saved();
+        create trigger not_rescued_late before update on photo for each row
+          when (old.grace_ends_at <= now() and new.grace_ends_at is distinct from old.grace_ends_at)
+          execute function refuse_if_saved()
+        """,
+    ),
   ]
 }

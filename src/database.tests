@@ -3,9 +3,9 @@ import error
 import keys { KeyChecks, Keys }
 import sql
 import server/db { Db }
-import server/scenarios { day }
+import server/scenarios { day, move_clock }
 import server/test_db
-import ./scene { join, test_keys, with_server }
+import ./scene { join, test_keys, with_server, with_server_after }
 
 with scenarios
 with Keys, KeyChecks = test_keys()
@@ -71,5 +71,52 @@ test "the database refuses to leave a photo in grace that a saver could hold" {
     // Neither of these gives the photo a possible holder.
     commit("update account set allowance_bytes = 999 where id = {unwilling.id}")
     commit("insert into save (member_id, photo_id, willing) values ({late.id}, {photo}, false)")
+  })
+}
+
+test "the database refuses to pass a photo to a saver who isn't willing" {
+  with_server(() => {
+    (ann, bo, cy) = (join("ann"), join("bo"), join("cy"))
+    (photo, other) = (ann.upload(5), ann.upload(5))
+    bo.save(photo, willing: false)
+    bo.save(other, willing: true)
+    cy.save(photo, willing: true)
+
+    expect_refused("holder_is_willing", pass_to(bo.id, photo))
+    commit(pass_to(cy.id, photo))
+    expect cy.status_of(photo) == "charged_to_you"
+  })
+}
+
+// Makes the account the photo's holder, and moves the charge.
+fn pass_to(account: Int, photo: Int) -> sql.Statement {
+  """
+    with charged as (
+      update account
+      set used_bytes = used_bytes + case when account.id = {account} then bytes else -bytes end
+      from photo where photo.id = {photo} and account.id in ({account}, holder_id))
+    update photo set holder_id = {account}, uploader_id = null, grace_ends_at = null
+    where id = {photo}
+    """
+}
+
+test "the database refuses to remove a photo early, or to rescue it late" {
+  // This holds up the job that removes it.
+  stuck: Sql =
+    "create rule stuck as on delete to photo where old.grace_ends_at <= now() do instead nothing"
+  with_server_after(stuck, () => {
+    (ann, bo) = (join("ann"), join("bo", 0))
+    photo = ann.upload(5)
+    bo.save(photo, willing: true)
+    _ = ann.delete(photo, "keep")
+
+    move_clock(day * 30 - 1m)
+    expect_refused("not_removed_early", "delete from photo")
+    expect_refused("grace_not_shortened", "update photo set grace_ends_at = now()")
+
+    move_clock(1m)
+    expect bo.set_allowance(5).int_at("used_bytes") == 0
+    expect_refused("not_rescued_late", pass_to(bo.id, photo))
+    expect_refused("not_rescued_late", "update photo set grace_ends_at = now() + {day}")
   })
 }

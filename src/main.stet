@@ -11,6 +11,9 @@
 // - A photo is lost though a saver could hold it. Whatever gives an account room, or makes it
 //   willing, has to call custody.rescue_for. The rule no_photo_stranded refuses a commit that
 //   forgot to.
+// - A photo passes to someone who isn't willing to hold it. The rule holder_is_willing refuses it.
+// - A photo that has savers goes before its grace period ends, or comes back afterward. The rules
+//   not_removed_early, grace_not_shortened and not_rescued_late refuse it.
 // - An album shows a photo that has gone, or has one as its cover. Foreign keys remove its entry.
 // - A member reaches another's albums or saves. A statement can only name a table through
 //   access.stet.
