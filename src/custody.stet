@@ -91,8 +91,8 @@ fn find_holders(edit tx: Tx, photo_ids: [Int]) -> Int {
 
 data OfferRow is Row { photo_id: Int, bytes: PhotoSize, account: Int, place: Int, room: ByteCount }
 
-// A photo may have any number of savers, but only the first n with room matter in a batch of n. The
-// other photos can use up the room of n - 1 of those at most.
+// A photo may have any number of savers, but only the first few with room matter. This has to read
+// what succession.is_shortlist describes, which is proved to be enough.
 fn load_offers(edit tx: Tx, photo_ids: [Int]) -> (List<Orphan>, Rooms) {
   rows = tx.all<OfferRow>("""
     select photo.id as photo_id, photo.bytes, offer.account, offer.place, offer.room
@@ -100,7 +100,7 @@ fn load_offers(edit tx: Tx, photo_ids: [Int]) -> (List<Orphan>, Rooms) {
       select account.id as account, save.id as place, allowance_bytes - used_bytes as room
       from {access.all_saves()} join {access.all_accounts()} on account.id = save.member_id
       where save.photo_id = photo.id and willing and allowance_bytes - used_bytes >= photo.bytes
-      order by save.id limit {photo_ids.size}) offer
+      order by save.id limit {succession.shortlist_size(photo_ids.size)}) offer
     where photo.id = any({photo_ids}) and photo.holder_id is null
     order by array_position({photo_ids}::bigint[], photo.id)
     """)

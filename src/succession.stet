@@ -77,3 +77,108 @@ fn charge_earliest(photo: Orphan, edit rooms: Rooms) -> Int? {
   room -= photo.bytes
   earliest.account
 }
+
+// ## Batches
+// custody.stet hands photos over in batches, and reads just a shortlist of each photo's offers.
+
+// How long each shortlist has to be. The other photos of a batch can use up the room of one fewer.
+pub fn shortlist_size(batch_size: Int) -> Int { batch_size }
+
+// The shortlist has the photo's earliest offers with room, up to `limit` of them.
+spec fn is_shortlist(short: Orphan, photo: Orphan, rooms: Rooms, limit: Int) -> Bool {
+  short.bytes == photo.bytes
+    and short.offers.all_distinct(offer => offer.account)
+    and every offer in short.offers {
+      photo.offers.has(offer) and fits_after([], rooms, offer.account, photo.bytes)
+    }
+    and every offer in photo.offers {
+      if fits_after([], rooms, offer.account, photo.bytes) and not short.offers.has(offer) {
+        short.offers.size >= limit and every listed in short.offers { listed.place < offer.place }
+      }
+    }
+}
+
+// Choosing from the shortlists, and from the room of just those on them, gives the holders that are
+// right among all of each photo's savers.
+pub proof fn shortlists_are_enough(
+  photos: [Orphan],
+  rooms: Rooms,
+  batch_size: Int,
+  shortlists: [Orphan],
+  rooms_read: Rooms,
+) {
+  require shortlists.size == photos.size and photos.size <= batch_size
+  require every at, short in shortlists {
+    is_shortlist(short, photos[at], rooms, shortlist_size(batch_size))
+      and every offer in short.offers { rooms_read.get(offer.account) == rooms.get(offer.account) }
+  }
+
+  claim every at, photo in photos {
+    decisions = choose_holders(shortlists, rooms_read)
+    is_right(decisions[at].holder, photo, decisions[..at], rooms)
+  }
+
+  decisions = choose_holders(shortlists, rooms_read)
+  prove every at, photo in photos {
+    is_right(decisions[at].holder, photo, decisions[..at], rooms)
+  } by {
+    shortlist_is_enough(
+      photo,
+      shortlists[at],
+      rooms,
+      rooms_read,
+      decisions[..at],
+      decisions[at].holder,
+    )
+  }
+}
+
+proof fn shortlist_is_enough(
+  photo: Orphan,
+  short: Orphan,
+  rooms: Rooms,
+  rooms_read: Rooms,
+  earlier: [Decision],
+  holder: Int?,
+) {
+  require is_shortlist(short, photo, rooms, earlier.size + 1)
+  require every offer in short.offers { rooms_read.get(offer.account) == rooms.get(offer.account) }
+  require is_right(holder, short, earlier, rooms_read)
+
+  claim is_right(holder, photo, earlier, rooms)
+
+  if short.offers.size > earlier.size { someone_is_uncharged(short.offers, earlier) }
+}
+
+// Each decision charges one account at most.
+proof fn someone_is_uncharged(offers: [Offer], earlier: [Decision]) {
+  require offers.all_distinct(offer => offer.account) and offers.size > earlier.size
+
+  claim any offer in offers { charged(earlier, offer.account) == 0 }
+
+  holders = earlier.map(decision => decision.holder else 0)
+  if every offer in offers { holders.has(offer.account) } {
+    pigeonhole(offers, offer => offer.account, holders)
+  }
+}
+
+// A choice that's right for the room that the earlier batches left is right for all the photos as
+// one list, so it doesn't matter where a batch ends.
+pub proof fn batches_follow_on(
+  holder: Int?,
+  photo: Orphan,
+  earlier_batches: [Decision],
+  this_batch: [Decision],
+  rooms_at_first: Rooms,
+  rooms_left: Rooms,
+) {
+  require every account: Int {
+    rooms_left.has(account) == rooms_at_first.has(account)
+      and (rooms_left.get(account) else 0) + charged(earlier_batches, account)
+        == (rooms_at_first.get(account) else 0)
+  }
+
+  require is_right(holder, photo, this_batch, rooms_left)
+
+  claim is_right(holder, photo, earlier_batches + this_batch, rooms_at_first)
+}
