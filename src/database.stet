@@ -103,7 +103,8 @@ pub Migrations is db.Schema {
     // for each kind of write that could. They rely on the writers being serializable.
     //
     // db_rules doesn't suit this rule. `always` can't read the clock, and with `on_update` all
-    // writers take turns, and closing a full account takes over three times as long.
+    // writers take turns, and closing a full account takes over three times as long. These
+    // triggers raise the code that its own do, so a request gets 500 and the log names the rule.
     db.step(
       "no_photo_stranded",
       """
@@ -138,7 +139,7 @@ pub Migrations is db.Schema {
           end if;
 
           if is_stranded then
-            raise check_violation using constraint = tg_name, message = 'this breaks ' || tg_name;
+            raise sqlstate '23R01' using constraint = tg_name;
           end if;
           return null;
         end $$;
@@ -163,7 +164,7 @@ pub Migrations is db.Schema {
           if not exists (
             select from save where member_id = new.holder_id and photo_id = new.id and willing
           ) then
-            raise check_violation using constraint = tg_name, message = 'this breaks ' || tg_name;
+            raise sqlstate '23R01' using constraint = tg_name;
           end if;
           return null;
         end $$;
@@ -181,7 +182,7 @@ pub Migrations is db.Schema {
         create function refuse_if_saved() returns trigger language plpgsql as $$
         begin
           if exists (select from save where photo_id = old.id) then
-            raise check_violation using constraint = tg_name, message = 'this breaks ' || tg_name;
+            raise sqlstate '23R01' using constraint = tg_name;
           end if;
           return coalesce(new, old);
         end $$;

@@ -68,6 +68,9 @@ test "the database refuses to leave a photo in grace that a saver could hold" {
       where id = {own}
       """)
 
+    // It's the server's fault, and not its caller's.
+    expect commit("update save set willing = true") fails error.Error { status: 500, .. }
+
     // Neither of these gives the photo a possible holder.
     commit("update account set allowance_bytes = 999 where id = {unwilling.id}")
     commit("insert into save (member_id, photo_id, willing) values ({late.id}, {photo}, false)")
