@@ -7,7 +7,7 @@
 // - A photo is neither charged to one account nor in its grace period, or is both. The constraint
 //   held_or_in_grace refuses it.
 // - A handover skips an earlier willing saver with room. succession.stet proves the choice, and
-//   that a batch reads enough savers for it. model.tests tests the statements around it.
+//   that a batch reads enough savers for it. batches.tests tests the statements around it.
 // - A photo is lost though a saver could hold it. Whatever gives an account room, or makes it
 //   willing, has to call custody.rescue_for. The rule no_photo_stranded refuses a commit that
 //   forgot to.

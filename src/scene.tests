@@ -38,10 +38,12 @@ pub fn join(name: Str, allowance: Int = 100) -> Person {
   Person { id, client: with_token(name, token) }
 }
 
-pub fn Person.set_allowance(self, bytes: Int) -> Reply {
+pub fn set_allowance(account: Int, bytes: Int) -> Reply {
   body = json.object().put("allowance_bytes", bytes).finish()
-  operator().put("/accounts/{@id}/allowance", body)
+  operator().put("/accounts/{account}/allowance", body)
 }
+
+pub fn Person.set_allowance(self, bytes: Int) -> Reply { set_allowance(@id, bytes) }
 
 pub fn Person.used(self) -> Int { @client.get("/me").int_at("used_bytes") }
 
