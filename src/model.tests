@@ -20,9 +20,18 @@ data Photo {
   deadline: (Int, Int) = (0, 0),
 }
 
-// Each member has one album.
-data Member { allowance: Int, album: List<Int> = [], cover: Int? = none }
-data Model { members: List<Member>, photos: List<Photo> = [], today: Int = 0, step: Int = 0 }
+data Album { id: Int, owner: Int, photos: List<Int> = [], chosen_cover: Int? = none }
+
+// A member goes by their index in `allowances`.
+data Model {
+  allowances: List<Int>,
+  photos: List<Photo> = [],
+  albums: List<Album> = [],
+  today: Int = 0,
+  step: Int = 0,
+}
+
+fn Album.cover(self) -> Int? { @chosen_cover else @photos.first() }
 
 fn Photo.is_saved_by(self, who: Int) -> Bool { @savers.any(saver => saver.who == who) }
 
@@ -30,7 +39,7 @@ fn Model.used(self, who: Int) -> Int {
   @photos.filter(photo => photo.holder == some(who)).sum(photo => photo.bytes)
 }
 
-fn Model.room(self, who: Int) -> Int { @members[who].allowance - @used(who) }
+fn Model.room(self, who: Int) -> Int { @allowances[who] - @used(who) }
 
 fn Model.has_saved(self, who: Int, id: Int) -> Bool {
   @photos.any(photo => photo.id == id and photo.is_saved_by(who))
@@ -60,20 +69,11 @@ fn Model.settle(edit self) {
     @photos[at].holder = able.first()?.who
   }
 
-  for who in 0..@members.size {
-    album = @members[who].album.filter(id => @has_saved(who, id))
-    if @members[who].cover is some(id) and not album.has(id) { @members[who].cover = none }
-    @members[who].album = album
+  for at in 0..@albums.size {
+    kept = @albums[at].photos.filter(id => @has_saved(@albums[at].owner, id))
+    if @albums[at].chosen_cover is some(id) and not kept.has(id) { @albums[at].chosen_cover = none }
+    @albums[at].photos = kept
   }
-}
-
-// A member on the server, and their album there.
-data Actor { person: Person, album: Int }
-
-fn new_actor(allowance: Int) -> Actor {
-  person = join("someone", allowance)
-  album = person.add_album([])
-  Actor { person, album }
 }
 
 fn upload(edit model: Model, who: Int, person: Person, bytes: Int) {
@@ -107,34 +107,88 @@ fn unsave(edit photo: Photo, who: Int, person: Person) {
   if expected == 204 { photo.savers.retain(saver => saver.who != who) }
 }
 
-fn place(edit model: Model, who: Int, actor: Actor, id: Int, edit rng: random.Rng) {
-  var album = model.members[who].album.filter(other => other != id)
-  at = rng.below(album.size + 1)
-  is_saved = model.has_saved(who, id)
-  expect actor.person.place(actor.album, id, at + 1).status() == if is_saved { 200 } else { 404 }
-  if not is_saved { return }
-  album.insert(at, id)
-  model.members[who].album = album
-  if rng.below(3) == 0 {
-    expect actor.person.set_cover(actor.album, id).status() == 200
-    model.members[who].cover = id
+fn add_album(edit model: Model, who: Int, person: Person) {
+  if model.albums.count(album => album.owner == who) >= 3 { return }
+  model.albums.push(Album { id: person.add_album([]), owner: who })
+}
+
+fn delete_album(edit model: Model, at: Int, who: Int, person: Person) {
+  is_theirs = model.albums[at].owner == who
+  reply = person.client.delete("/albums/{model.albums[at].id}")
+  expect reply.status() == if is_theirs { 204 } else { 404 }
+  if is_theirs { _ = model.albums.remove(at) }
+}
+
+// The position may be left out, or be past the end.
+fn place(edit album: Album, may: Bool, person: Person, id: Int, edit rng: random.Rng) {
+  var photos = album.photos.filter(other => other != id)
+  position: Int? = match rng.below(10) {
+    0 => none
+    1 => photos.size + 2
+    else => 1 + rng.below(photos.size + 1)
+  }
+
+  at = (position else photos.size + 1) - 1
+  expected = if not may { 404 } else if at > photos.size { 409 } else { 200 }
+  expect person.place(album.id, id, position).status() == expected
+  if expected != 200 { return }
+  photos.insert(at, id)
+  album.photos = photos
+}
+
+fn set_cover(edit album: Album, who: Int, person: Person, id: Int) {
+  may = album.owner == who and album.photos.has(id)
+  expect person.set_cover(album.id, id).status() == if may { 200 } else { 404 }
+  if may { album.chosen_cover = id }
+}
+
+fn take_out(edit album: Album, who: Int, person: Person, id: Int) {
+  may = album.owner == who and album.photos.has(id)
+  expect person.client.delete("/albums/{album.id}/photos/{id}").status()
+    == if may { 204 } else { 404 }
+  if may { album.photos.retain(other => other != id) }
+}
+
+// It's usually the album's owner who asks, and about a photo that fits the request.
+fn change_album(edit model: Model, people: [Person], stray_id: Int, edit rng: random.Rng) {
+  if model.albums.is_empty() { return }
+  at = rng.below(model.albums.size)
+  who = if rng.below(8) > 0 { model.albums[at].owner } else { rng.below(people.size) }
+  kind = rng.below(20)
+  fitting = if kind < 12 {
+    model.photos.filter(photo => photo.is_saved_by(who)).map(photo => photo.id)
+  } else {
+    copy model.albums[at].photos
+  }
+
+  id = if rng.below(6) > 0 { rng.choice(fitting) else stray_id } else { stray_id }
+  match kind {
+    0..=11 => {
+      may = model.albums[at].owner == who and model.has_saved(who, id)
+      place(edit model.albums[at], may, people[who], id, edit rng)
+    }
+    12..=16 => set_cover(edit model.albums[at], who, people[who], id)
+    17 | 18 => take_out(edit model.albums[at], who, people[who], id)
+    else => delete_album(edit model, at, who, people[who])
   }
 }
 
 // Someone new takes the leaver's place.
-fn close(edit model: Model, who: Int, edit actor: Actor, others_keep: Bool) {
-  expect actor.person.close(if others_keep { "keep" } else { "withdraw" }).status() == 200
+fn close(edit model: Model, who: Int, edit person: Person, others_keep: Bool) {
+  expect person.close(if others_keep { "keep" } else { "withdraw" }).status() == 200
   for id in model.photos.filter(photo => photo.holder == some(who)).map(photo => photo.id) {
     model.give_up(who, id, others_keep)
   }
 
   for edit photo in model.photos { photo.savers.retain(saver => saver.who != who) }
-  actor = new_actor(model.members[who].allowance)
+  model.albums.retain(album => album.owner != who)
+  person = join("someone", model.allowances[who])
+  add_album(edit model, who, person)
 }
 
-fn take_step(edit model: Model, edit actors: [Actor], edit rng: random.Rng) {
-  (who, kind, others_keep) = (rng.below(actors.size), rng.below(32), rng.below(6) > 0)
-  person = copy actors[who].person
+fn take_step(edit model: Model, edit people: [Person], edit rng: random.Rng) {
+  (who, kind, others_keep) = (rng.below(people.size), rng.below(42), rng.below(6) > 0)
+  person = copy people[who]
   if kind < 5 or model.photos.is_empty() {
     return upload(edit model, who, person, 1 + rng.below(4))
   }
@@ -144,19 +198,20 @@ fn take_step(edit model: Model, edit actors: [Actor], edit rng: random.Rng) {
   match kind {
     5..=17 => save(edit model.photos[at], who, person, willing: rng.below(3) > 0)
     18 => unsave(edit model.photos[at], who, person)
-    19..=23 => place(edit model, who, actors[who], id, edit rng)
-    24..=26 => if model.photos[at].holder is some(holder) {
-      reply = actors[holder].person.delete(id, if others_keep { "keep" } else { "withdraw" })
+    19..=32 => change_album(edit model, people, id, edit rng)
+    33 => add_album(edit model, who, person)
+    34..=36 => if model.photos[at].holder is some(holder) {
+      reply = people[holder].delete(id, if others_keep { "keep" } else { "withdraw" })
       expect reply.status() == 200
       model.give_up(holder, id, others_keep)
     }
-    27..=29 => {
+    37..=39 => {
       allowance = rng.below(12)
       fits = allowance >= model.used(who)
       expect person.set_allowance(allowance).status() == if fits { 200 } else { 409 }
-      if fits { model.members[who].allowance = allowance }
+      if fits { model.allowances[who] = allowance }
     }
-    30 => close(edit model, who, edit actors[who], others_keep)
+    40 => close(edit model, who, edit people[who], others_keep)
     else => {
       move_clock(day * 16)
       model.today += 16
@@ -164,10 +219,10 @@ fn take_step(edit model: Model, edit actors: [Actor], edit rng: random.Rng) {
   }
 }
 
-fn compare(model: Model, who: Int, actor: Actor) {
-  expect actor.person.used() == model.used(who)
+fn compare(model: Model, who: Int, person: Person) {
+  expect person.used() == model.used(who)
 
-  reply = actor.person.client.get("/saved")
+  reply = person.client.get("/saved")
   ids = column(reply, "items", "id")
   seen = List.filled_by(ids.size, at => (ids[at], reply.text_at("items.{at}.status")))
   expected = model.photos.filter(photo => photo.is_saved_by(who)).map(photo => {
@@ -182,24 +237,26 @@ fn compare(model: Model, who: Int, actor: Actor) {
   expect seen.sorted() == expected
 
   at_risk = model.photos.filter(photo => photo.holder is none and photo.is_saved_by(who))
-  expect column(actor.person.client.get("/saved/at-risk"), "items", "id")
+  expect column(person.client.get("/saved/at-risk"), "items", "id")
     == at_risk.sorted_by(photo => photo.deadline).map(photo => photo.id)
 
-  member = model.members[who]
-  expect actor.person.album(actor.album) == (member.album, member.cover else member.album.first())
+  for album in model.albums.filter(album => album.owner == who) {
+    expect person.album(album.id) == (album.photos, album.cover())
+  }
 }
 
 test "the server agrees with a plain model" {
   set_time_limit(5m)
   var rng = random.new(each(0..8))
   with_server(() => {
-    var model = Model { members: [3, 5, 7, 9].map(allowance => Member { allowance }) }
-    var actors = model.members.map(member => new_actor(member.allowance))
-    for step in 0..150 {
+    var model = Model { allowances: [3, 5, 7, 9] }
+    var people = model.allowances.map(allowance => join("someone", allowance))
+    for who, person in people { add_album(edit model, who, person) }
+    for step in 0..200 {
       model.step = step
-      take_step(edit model, edit actors, edit rng)
+      take_step(edit model, edit people, edit rng)
       model.settle()
-      for who, actor in actors { compare(model, who, actor) }
+      for who, person in people { compare(model, who, person) }
     }
   })
 }
