@@ -1,14 +1,15 @@
 // Runs random requests on the server and on a plain model, and compares all that each member sees.
 // The model is written from SPEC.md and NOTES.md, and calls none of the server's code.
+import json { Json }
 import keys { KeyChecks, Keys }
 import random
-import server/scenarios { day, move_clock }
-import ./scene { Person, column, join, test_keys, with_server }
+import server/scenarios { Reply, day, move_clock }
+import ./scene { Person, join, test_keys, with_server }
 
 with scenarios
 with Keys, KeyChecks = test_keys()
 
-data Saver { who: Int, willing: Bool }
+data Saver { who: Int, willing: Bool, step: Int }
 
 // `savers` is earliest first. `deadline` is a day, and then a step to order those of one day.
 data Photo {
@@ -34,6 +35,10 @@ data Model {
 fn Album.cover(self) -> Int? { @chosen_cover else @photos.first() }
 
 fn Photo.is_saved_by(self, who: Int) -> Bool { @savers.any(saver => saver.who == who) }
+
+fn Photo.saver(self, who: Int) -> Saver {
+  @savers.first_where(saver => saver.who == who) else panic("they have saved it")
+}
 
 fn Model.used(self, who: Int) -> Int {
   @photos.filter(photo => photo.holder == some(who)).sum(photo => photo.bytes)
@@ -80,17 +85,17 @@ fn upload(edit model: Model, who: Int, person: Person, bytes: Int) {
   reply = person.try_upload(bytes)
   expect reply.status() == if bytes <= model.room(who) { 201 } else { 409 }
   if reply.status() != 201 { return }
-  savers: List<Saver> = [Saver { who, willing: true }]
+  savers: List<Saver> = [Saver { who, willing: true, step: model.step }]
   model.photos.push(Photo { id: reply.int_at("id"), bytes, holder: who, savers })
 }
 
-fn save(edit photo: Photo, who: Int, person: Person, willing: Bool) {
+fn save(edit photo: Photo, who: Int, person: Person, willing: Bool, step: Int) {
   may = photo.is_shared or photo.is_saved_by(who)
   expect person.try_save(photo.id, willing).status() == if may { 200 } else { 404 }
   if edit photo.savers.first_where(saver => saver.who == who) is some(saver) {
     saver.willing = willing
   } else if may {
-    photo.savers.push(Saver { who, willing })
+    photo.savers.push(Saver { who, willing, step })
   }
 }
 
@@ -105,6 +110,29 @@ fn unsave(edit photo: Photo, who: Int, person: Person) {
 
   expect person.client.delete("/saved/{photo.id}").status() == expected
   if expected == 204 { photo.savers.retain(saver => saver.who != who) }
+}
+
+data Outcome is Json { handed_over: Int, in_grace: Int, removed: Int }
+
+// The reply to giving up these photos has to count what became of them.
+fn check_outcome(edit model: Model, given_up: [Int], reply: Reply) {
+  model.settle()
+  left = model.photos.filter(photo => given_up.has(photo.id))
+  expect reply.status() == 200
+  expect json.decode<Outcome>(reply.body) == Outcome {
+    handed_over: left.count(photo => photo.holder is not none),
+    in_grace: left.count(photo => photo.holder is none),
+    removed: given_up.size - left.size,
+  }
+}
+
+// Someone else tries first, and can't.
+fn delete(edit model: Model, at: Int, who: Int, people: [Person], others_keep: Bool) {
+  (id, others) = (model.photos[at].id, if others_keep { "keep" } else { "withdraw" })
+  if model.photos[at].holder != some(who) { expect people[who].delete(id, others).status() == 404 }
+  holder = model.photos[at].holder else return
+  model.give_up(holder, id, others_keep)
+  check_outcome(edit model, [id], people[holder].delete(id, others))
 }
 
 fn add_album(edit model: Model, who: Int, person: Person) {
@@ -175,13 +203,12 @@ fn change_album(edit model: Model, people: [Person], stray_id: Int, edit rng: ra
 
 // Someone new takes the leaver's place.
 fn close(edit model: Model, who: Int, edit person: Person, others_keep: Bool) {
-  expect person.close(if others_keep { "keep" } else { "withdraw" }).status() == 200
-  for id in model.photos.filter(photo => photo.holder == some(who)).map(photo => photo.id) {
-    model.give_up(who, id, others_keep)
-  }
-
+  held = model.photos.filter(photo => photo.holder == some(who)).map(photo => photo.id)
+  for id in held { model.give_up(who, id, others_keep) }
   for edit photo in model.photos { photo.savers.retain(saver => saver.who != who) }
   model.albums.retain(album => album.owner != who)
+  check_outcome(edit model, held, person.close(if others_keep { "keep" } else { "withdraw" }))
+
   person = join("someone", model.allowances[who])
   add_album(edit model, who, person)
 }
@@ -196,15 +223,11 @@ fn take_step(edit model: Model, edit people: [Person], edit rng: random.Rng) {
   at = rng.below(model.photos.size)
   id = model.photos[at].id
   match kind {
-    5..=17 => save(edit model.photos[at], who, person, willing: rng.below(3) > 0)
+    5..=17 => save(edit model.photos[at], who, person, willing: rng.below(3) > 0, model.step)
     18 => unsave(edit model.photos[at], who, person)
     19..=32 => change_album(edit model, people, id, edit rng)
     33 => add_album(edit model, who, person)
-    34..=36 => if model.photos[at].holder is some(holder) {
-      reply = people[holder].delete(id, if others_keep { "keep" } else { "withdraw" })
-      expect reply.status() == 200
-      model.give_up(holder, id, others_keep)
-    }
+    34..=36 => delete(edit model, at, who, people, others_keep)
     37..=39 => {
       allowance = rng.below(12)
       fits = allowance >= model.used(who)
@@ -219,30 +242,74 @@ fn take_step(edit model: Model, edit people: [Person], edit rng: random.Rng) {
   }
 }
 
-fn compare(model: Model, who: Int, person: Person) {
-  expect person.used() == model.used(who)
+data Page<T> { items: List<T>, next: Text? }
 
-  reply = person.client.get("/saved")
-  ids = column(reply, "items", "id")
-  seen = List.filled_by(ids.size, at => (ids[at], reply.text_at("items.{at}.status")))
-  expected = model.photos.filter(photo => photo.is_saved_by(who)).map(photo => {
-    status: Text = match photo.holder {
-      none => "at_risk"
-      some(holder) => if holder == who { "charged_to_you" } else { "charged_to_another" }
-    }
+Page<T: Json> is Json
 
-    (photo.id, status)
+// All of a list's items, read `limit` at a time. `path` ends with ? or &.
+fn read_list<T: Json + Owned + Copy>(person: Person, path: Str, limit: Int) -> List<T> {
+  var items = List<T>(), after = ""
+  loop {
+    page = json.decode<Page<T>>(person.client.get("{path}limit={limit}&after={after}").body)
+    expect page.items.size <= limit
+    items.extend(page.items)
+    after = page.next else return items
+    expect page.items.size == limit
+  }
+}
+
+data Saved is Json { id: Int, bytes: Int, willing: Bool, status: Text }
+data AtRisk is Json { id: Int, bytes: Int, willing: Bool, bytes_short: Int }
+data Shared is Json { id: Int, bytes: Int, uploader_id: Int }
+data Summary is Json { id: Int, cover_photo_id: Int? }
+
+fn compare_saves(model: Model, who: Int, person: Person, limit: Int) {
+  saved = model.photos.filter(photo => photo.is_saved_by(who))
+  expect read_list<Saved>(person, "/saved?", limit)
+    == saved.sorted_by(photo => -photo.saver(who).step).map(photo => {
+      status: Text = match photo.holder {
+        none => "at_risk"
+        some(holder) => if holder == who { "charged_to_you" } else { "charged_to_another" }
+      }
+
+      Saved { id: photo.id, bytes: photo.bytes, willing: photo.saver(who).willing, status }
+    })
+
+  at_risk = saved.filter(photo => photo.holder is none).sorted_by(photo => photo.deadline)
+  expect read_list<AtRisk>(person, "/saved/at-risk?", limit) == at_risk.map(photo => AtRisk {
+    id: photo.id,
+    bytes: photo.bytes,
+    willing: photo.saver(who).willing,
+    bytes_short: max(photo.bytes - model.room(who), 0),
   })
+}
 
-  expect seen.sorted() == expected
-
-  at_risk = model.photos.filter(photo => photo.holder is none and photo.is_saved_by(who))
-  expect column(person.client.get("/saved/at-risk"), "items", "id")
-    == at_risk.sorted_by(photo => photo.deadline).map(photo => photo.id)
-
+fn compare_holdings(model: Model, who: Int, person: Person) {
+  expect person.used() == model.used(who)
+  compare_saves(model, who, person, limit: 100)
   for album in model.albums.filter(album => album.owner == who) {
     expect person.album(album.id) == (album.photos, album.cover())
   }
+}
+
+// Reads every list in short pages.
+fn compare_pages(model: Model, who: Int, people: [Person], edit rng: random.Rng) {
+  (person, limit) = (people[who], 1 + rng.below(3))
+  compare_saves(model, who, person, limit)
+  expect read_list<Summary>(person, "/albums?", limit)
+    == model.albums
+      .filter(album => album.owner == who)
+      .map(album => Summary { id: album.id, cover_photo_id: album.cover() })
+
+  catalog = model.photos.reversed().filter(photo => photo.is_shared).map(photo => {
+    uploader = photo.holder else panic("its uploader holds a photo that's shared")
+    Shared { id: photo.id, bytes: photo.bytes, uploader_id: people[uploader].id }
+  })
+
+  expect read_list<Shared>(person, "/photos?", limit) == catalog
+  uploader_id = people[rng.below(people.size)].id
+  expect read_list<Shared>(person, "/photos?uploader_id={uploader_id}&", limit)
+    == catalog.filter(photo => photo.uploader_id == uploader_id)
 }
 
 test "the server agrees with a plain model" {
@@ -256,7 +323,10 @@ test "the server agrees with a plain model" {
       model.step = step
       take_step(edit model, edit people, edit rng)
       model.settle()
-      for who, person in people { compare(model, who, person) }
+      for who, person in people { compare_holdings(model, who, person) }
+      if step % 2 == 0 {
+        compare_pages(model, rng.below(people.size), people, edit rng)
+      }
     }
   })
 }
