@@ -108,8 +108,21 @@ fn place_photo(member: Member, edit tx: Tx, id: Int, photo_id: Int, place: Place
   show_album(member, edit tx, id)
 }
 
+spec fn is_rising(keys: [Int]) -> Bool {
+  every i in 0..keys.size {
+    every j in i + 1..keys.size { keys[i] < keys[j] }
+  }
+}
+
 // The sort key for a photo at `position`, once the keys from that one on have been moved up.
 fn key_at(sorted_keys: [Int], position: Int) -> Int? {
+  claim (result is not none) == (1 <= position <= sorted_keys.size + 1)
+
+  // The photos that move up are exactly those from that position on, so it lands just before them.
+  claim if result is some(key) and is_rising(sorted_keys) {
+    every at, other in sorted_keys { (other >= key) == (at + 1 >= position) }
+  }
+
   if position == sorted_keys.size + 1 { return (sorted_keys.last() else 0) + 1 }
   sorted_keys.get(position - 1)
 }
