@@ -3,7 +3,7 @@ import keys { KeyChecks, Keys }
 import tasks
 import server/access_test { Customer }
 import server/scenarios
-import ./scene { join, operator, test_keys, with_server }
+import ./scene { join, operator, test_keys, with_server, with_server_after }
 
 with scenarios
 with Keys, KeyChecks = test_keys()
@@ -85,10 +85,18 @@ test "whatever fails, an account is closed and its photos passed on together or 
   })
 }
 
+// The access test works out what an id is by its value, so no two kinds of row may share one.
+fn with_distinct_ids(scene: fn()) {
+  with_server_after("select setval('photo_id_seq', 100000), setval('album_id_seq', 200000)", scene)
+}
+
 fn set_up_member(name: Str) -> Customer {
   (member, friend) = (join(name), join("{name}'s friend"))
   photos = [member.upload(1), member.upload(1)]
-  _ = member.set_cover(member.add_album(photos), photos[0])
+
+  // The test finds its own way to choose a cover. Given one to copy, it tries that with a photo
+  // that isn't in the album, and gives up on the route.
+  _ = member.add_album(photos)
   _ = member.delete(member.upload(1), "withdraw")
   for _ in 0..2 {
     at_risk = friend.upload(1)
@@ -98,13 +106,18 @@ fn set_up_member(name: Str) -> Customer {
 
   next = member.client.get("/saved/at-risk?limit=1").text_at("next")
   _ = member.client.get("/saved/at-risk?after={next}")
-  Customer { people: [member.client], staff: [operator()], staff_only: ["/accounts/*"] }
+  Customer {
+    people: [member.client],
+    staff: [operator()],
+    staff_only: ["/accounts/*"],
+    refused: [(operator(), "/* except /accounts/* /healthz")],
+  }
 }
 
 // This finds each route by itself, and fails if one member can see or change another's data.
 test "each route keeps members apart" {
   set_time_limit(5m)
-  access_test.run(with_server, set_up_member, [
+  access_test.run(with_distinct_ids, set_up_member, [
     // Every member may browse the catalog, and save what's in it.
     :shared_reply("GET /photos"),
     :shared_input("GET /photos", "uploader_id"),
