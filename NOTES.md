@@ -9,6 +9,8 @@
 - **How long is the grace period?** SPEC.md doesn't say. It's 30 days.
 - **Which pictures are "at risk"?** Taken to be those in their grace period. A photo that has a
   holder isn't listed, though that holder could leave at any time.
+- **Is the number of albums in the whole service a secret?** Taken not to be. Albums are numbered in
+  one sequence, so a new album's id tells its owner how many have been made, though not by whom.
 
 ## Rules that must always hold
 1. Every photo that's kept is charged to exactly one account, or is in its grace period.
