@@ -1,70 +1,11 @@
-// The rules at the top of main.stet, tried by races, crashes and strangers.
+// The rules at the top of main.stet, tried by crashes and strangers. Races are in races.tests.
 import keys { KeyChecks, Keys }
-import tasks
 import server/access_test { Customer }
 import server/scenarios
 import ./scene { join, operator, test_keys, with_server, with_server_after }
 
 with scenarios
 with Keys, KeyChecks = test_keys()
-
-test "two holders who leave at once, and an upload, can't all have the same room" {
-  with_server(() => {
-    (holders, heir) = ([join("ann"), join("bo")], join("heir", 5))
-    photos = holders.map(holder => holder.upload(5))
-    for photo in photos { heir.save(photo, willing: true) }
-
-    replies = simulate(only: [], () => tasks.map_index(3, at => {
-      if at == 2 { heir.try_upload(5) } else { holders[at].close("keep") }
-    }))
-
-    handed_over = replies[0].int_at("handed_over") + replies[1].int_at("handed_over")
-    expect (handed_over, replies[2].status()) is (1, 409) | (0, 201)
-    expect heir.used() == 5
-    expect heir.client.get("/saved/at-risk").int_at("items.size") == 2 - handed_over
-  })
-}
-
-test "a photo isn't left at risk if its saver gains room just as its holder leaves" {
-  with_server(() => {
-    (ann, bo) = (join("ann"), join("bo", 0))
-    photo = ann.upload(5)
-    bo.save(photo, willing: true)
-
-    statuses = simulate(only: [], () => tasks.map_index(2, at => {
-      if at == 0 { ann.delete(photo, "keep").status() } else { bo.set_allowance(5).status() }
-    }))
-
-    expect statuses == [200, 200] and bo.status_of(photo) == "charged_to_you"
-  })
-}
-
-test "a photo reaches the saver who stays if its holder and first saver leave at once" {
-  with_server(() => {
-    (leavers, cy) = ([join("ann"), join("bo")], join("cy"))
-    photo = leavers[0].upload(5)
-    for saver in [leavers[1], cy] { saver.save(photo, willing: true) }
-
-    statuses =
-      simulate(only: [], () => tasks.map_index(2, at => leavers[at].close("keep").status()))
-    expect statuses == [200, 200] and cy.used() == 5
-  })
-}
-
-test "a photo that's withdrawn while it's being put in an album isn't left there" {
-  with_server(() => {
-    (ann, bo) = (join("ann"), join("bo"))
-    (photo, album) = (ann.upload(5), bo.add_album([]))
-    bo.save(photo, willing: true)
-
-    statuses = simulate(only: [], () => tasks.map_index(2, at => {
-      if at == 0 { ann.delete(photo, "withdraw").status() } else { bo.place(album, photo).status() }
-    }))
-
-    expect statuses is [200, 200 | 404]
-    expect bo.album(album) == ([], none)
-  })
-}
 
 test "whatever fails, an account is closed and its photos passed on together or not at all" {
   set_time_limit(5m)
