@@ -35,6 +35,7 @@
 - A photo in grace is handed over as soon as a saver is willing and has room, as after they delete a
   photo or their allowance is raised. Those closest to their deadline go first. So a member who
   frees room for an upload should first stop being willing to hold the photos at risk.
+- A rescue that's under way as the grace period ends may succeed or not. One that begins later can't.
 - A photo that's rescued and later given up again gets a new 30 days.
 - An album with no chosen cover, or whose cover has gone, shows its first photo. An empty one has none.
 - An allowance can't be cut below what the account uses.

@@ -2,7 +2,9 @@
 // orders of each race, so each is also run with one request starting at every point in the other.
 import keys { KeyChecks, Keys }
 import tasks
-import server/scenarios { set_peer, wait }
+import time
+import server/scenarios { checkpoint, move_clock, set_peer, wait }
+import server/test_db
 import ./scene { join, test_keys, with_server }
 
 with scenarios
@@ -111,3 +113,91 @@ test "a photo that's withdrawn while it's being put in an album isn't left there
     placed.status() == 404
   })
 }
+
+fn is_stored(photo: Int) -> Bool { test_db.rows("select id from photo").has([some("{photo}")]) }
+
+test "a photo's last saver either drops it or inherits it, if its holder leaves just then" {
+  set_time_limit(5m)
+  try_each_start(start => {
+    (ann, bo) = (join("ann"), join("bo"))
+    photo = ann.upload(5)
+    bo.save(photo, willing: true)
+
+    (deleted, dropped) =
+      race(start, () => ann.delete(photo, "keep"), () => bo.client.delete("/saved/{photo}"))
+    is_inherited = dropped.status() == 409
+    if is_inherited {
+      expect deleted.int_at("handed_over") == 1 and bo.status_of(photo) == "charged_to_you"
+    } else {
+      expect dropped.status() == 204 and deleted.int_at("removed") == 1
+    }
+
+    expect is_stored(photo) == is_inherited and ann.used() == 0
+    expect bo.used() == if is_inherited { 5 } else { 0 }
+    is_inherited
+  })
+}
+
+test "a photo doesn't linger in grace if its last saver drops it just as its holder leaves" {
+  set_time_limit(5m)
+  try_each_start(start => {
+    (ann, bo) = (join("ann"), join("bo"))
+    photo = ann.upload(5)
+    bo.save(photo, willing: false)
+
+    (deleted, dropped) =
+      race(start, () => ann.delete(photo, "keep"), () => bo.client.delete("/saved/{photo}"))
+    expect (deleted.status(), dropped.status()) == (200, 204) and not is_stored(photo)
+    deleted.int_at("in_grace") == 1
+  })
+}
+
+test "a save that's accepted just as the holder leaves keeps the photo" {
+  set_time_limit(5m)
+  try_each_start(start => {
+    (ann, bo) = (join("ann"), join("bo"))
+    photo = ann.upload(5)
+
+    (deleted, saved) =
+      race(start, () => ann.delete(photo, "keep"), () => bo.try_save(photo, willing: true))
+    expect (deleted.int_at("handed_over"), saved.status()) is (1, 200) | (0, 404)
+    expect bo.status_of(photo) == if saved.status() == 200 { "charged_to_you" } else { "gone" }
+    saved.status() == 404
+  })
+}
+
+// The job that removes photos looks twice a second, so here the database is slow enough that a
+// rescue which begins in time can still be under way when the job comes.
+test "a rescue that meets the end of the grace period keeps the photo or loses it, and says which" {
+  set_time_limit(5m)
+  with_server(() => {
+    var outcomes = Set<Bool>()
+    for step in -4..=40 {
+      (ann, bo) = (join("ann"), join("bo", 0))
+      photo = ann.upload(5)
+      bo.save(photo, willing: true)
+      album = bo.add_album([photo])
+      _ = ann.delete(photo, "keep")
+
+      deadline = time.parse(bo.client.get("/saved/{photo}").text_at("grace_ends_at"))
+        else panic("it is in grace")
+      move_clock(deadline - date() - 30ms * step)
+      set_peer("sql", :slow(150ms))
+      (began, raised, ended) = (date(), bo.set_allowance(5), date())
+      set_peer("sql", :ok)
+      wait(3s)
+
+      is_rescued = raised.int_at("used_bytes") == 5
+      if ended < deadline { expect is_rescued }
+      if began >= deadline { expect not is_rescued }
+      expect is_stored(photo) == is_rescued and bo.used() == raised.int_at("used_bytes")
+      expect bo.status_of(photo) == if is_rescued { "charged_to_you" } else { "gone" }
+      expect bo.album(album).0.has(photo) == is_rescued
+      if began < deadline <= ended { outcomes.add(is_rescued) }
+    }
+
+    expect outcomes.size == 2
+  })
+}
+
+fn date() -> Moment { Moment.from_ms(checkpoint().at) }
