@@ -1,6 +1,7 @@
 // The rules at the top of main.stet, tried by crashes and strangers. Races are in races.tests.
 import keys { KeyChecks, Keys }
 import server/access_test { Customer }
+import server/request_search
 import server/scenarios
 import ./scene { join, operator, test_keys, with_server, with_server_after }
 
@@ -65,4 +66,23 @@ test "each route keeps members apart" {
     :shared_input("GET /photos/:id", "id"),
     :shared_input("PUT /saved/:id", "id"),
   ])
+}
+
+// The member is one step from rescuing each of two photos: they're out of room for one, and aren't
+// willing to hold the other. The operator is listed too, so that the search changes allowances.
+fn set_up_near_rescue(name: Str) -> Customer {
+  (member, friend) = (join(name, 4), join("{name}'s friend"))
+  (own, large, small) = (member.upload(3), friend.upload(2), friend.upload(1))
+  member.save(large, willing: true)
+  member.save(small, willing: false)
+  _ = member.set_cover(member.add_album([own, large, small]), large)
+  for photo in [large, small] { _ = friend.delete(photo, "keep") }
+  _ = member.set_allowance(4)
+  Customer { people: [member.client, friend.client, operator()] }
+}
+
+// This finds each route by itself too, so a new one that forgets to rescue fails here.
+test "no generated request breaks one of the database's rules, or gets a 500" {
+  set_time_limit(5m)
+  request_search.run(with_distinct_ids, u8(each(0..4)), set_up_near_rescue)
 }
