@@ -1,45 +1,10 @@
 #!/usr/bin/env python3
 """Runs the built server with an account that's at every quota, and closes it under load."""
-import json, os, signal, subprocess, threading, time, urllib.error, urllib.request
+import threading
 
-ADMIN = "the operator's token for this script"
+from support import ADMIN, call, join, running_server, sql
+
 PHOTOS, ALBUMS, ALBUM_SIZE, HEIRS, FANS = 20_000, 500, 1000, 5, 20_000
-
-
-def sql(statements):
-    command = ["psql", os.environ["DATABASE_URL"], "-qAt", "-v", "ON_ERROR_STOP=1", "-c", statements]
-    return subprocess.run(command, check=True, stdout=subprocess.PIPE, text=True).stdout.strip()
-
-
-def call(token, method, path, body=None, status=200, quiet=False):
-    headers = {"authorization": f"Bearer {token}", "content-type": "application/json"}
-    data = None if body is None else json.dumps(body).encode()
-    request = urllib.request.Request(os.environ["URL"] + path, data, headers, method=method)
-    began = time.time()
-    try:
-        reply = urllib.request.urlopen(request, timeout=300)
-    except urllib.error.HTTPError as refusal:
-        reply = refusal
-    text = reply.read()
-    if not quiet:
-        print(f"{time.time() - began:6.2f} s  {method} {path} {reply.status}", flush=True)
-    assert reply.status == status, (method, path, reply.status, text)
-    return json.loads(text) if text else None
-
-
-def join(name, allowance):
-    body = {"name": name, "allowance_bytes": allowance}
-    account = call(ADMIN, "POST", "/accounts", body, 201, quiet=True)["id"]
-    return call(ADMIN, "POST", f"/accounts/{account}/token", status=201, quiet=True)["token"]
-
-
-def wait_until_up():
-    for _ in range(300):
-        try:
-            return urllib.request.urlopen(os.environ["URL"] + "/healthz")
-        except OSError:
-            time.sleep(0.1)
-    raise SystemExit("the server didn't start")
 
 
 def fill():
@@ -110,19 +75,9 @@ def close_under_load(ann, heirs):
     assert call(heirs[0], "DELETE", "/me?others=withdraw")["removed"] == 7999
 
 
-environment = {**os.environ, "ADMIN_TOKEN": ADMIN}
-with open("server.log", "w") as log:
-    server = subprocess.Popen([os.environ["PROGRAM"]], env=environment, stderr=log)
-try:
-    wait_until_up()
+with running_server():
     ann, heirs = join("ann", 10**15), [join("heir", 3000) for _ in range(HEIRS)]
     fill()
     check_quotas(ann)
     use_each_route(ann)
     close_under_load(ann, heirs)
-except BaseException:
-    subprocess.run("grep -v audit: server.log | tail -20", shell=True)
-    raise
-finally:
-    server.send_signal(signal.SIGTERM)
-    server.wait()

@@ -1,0 +1,87 @@
+#!/usr/bin/env python3
+"""Has a crowd trade a few photos through two copies of the built server, all at the same time."""
+import collections, random, time
+from concurrent.futures import ThreadPoolExecutor
+
+from support import ADMIN, PORT, call, join, running_server, send, sql
+
+MEMBERS, STEPS = 8, 250
+
+# Each finds the rows that break a rule. They're written apart from the database's own checks.
+BROKEN = {
+    "a photo is in grace though a saver could hold it": """
+        select photo.id from photo, save, account
+        where holder_id is null and photo_id = photo.id and member_id = account.id and willing
+          and bytes + (select coalesce(sum(bytes), 0) from photo where holder_id = account.id)
+            <= allowance_bytes""",
+    "a photo has no savers": "select id from photo except select photo_id from save",
+    "an account holds more than its allowance": """
+        select id from account
+        where allowance_bytes < (select sum(bytes) from photo where holder_id = account.id)""",
+}
+
+
+class Member:
+    def __init__(self, seed, uploads):
+        self.random, self.uploads, self.tally = random.Random(seed), uploads, collections.Counter()
+        self.join()
+
+    def join(self):
+        self.token = join("member", 8)
+        self.id = call(self.token, "GET", "/me", quiet=True)["id"]
+        self.album = call(self.token, "POST", "/albums", {"title": "x"}, 201, quiet=True)["id"]
+
+    def send(self, method, path, body, allowed, token=None):
+        status, reply = send(token or self.token, method, path, body, PORT + self.random.randrange(2))
+        assert status in allowed, (method, path, body, status, reply)
+        return reply if status < 300 else None
+
+    def step(self):
+        pick = self.random
+        saved = self.send("GET", "/saved", None, [200])["items"]
+        held = [photo["id"] for photo in saved if photo["status"] == "charged_to_you"]
+        photo = pick.choice(self.uploads[-4:] + [photo["id"] for photo in saved[:4]])
+        others = "keep" if pick.randrange(6) else "withdraw"
+        kind = pick.randrange(40)
+        if kind < 6:
+            body = {"title": "x", "bytes": pick.randint(1, 5)}
+            if reply := self.send("POST", "/photos", body, [201, 409]):
+                self.uploads.append(reply["id"])
+        elif kind < 22:
+            self.send("PUT", f"/saved/{photo}", {"willing": pick.random() < 0.5}, [200, 404])
+        elif kind < 25:
+            self.send("DELETE", f"/saved/{photo}", None, [204, 404, 409])
+        elif kind < 28:
+            self.send("PUT", f"/albums/{self.album}/photos/{photo}", {"position": 1}, [200, 404])
+        elif kind < 32:
+            body = {"allowance_bytes": pick.randrange(14)}
+            self.send("PUT", f"/accounts/{self.id}/allowance", body, [200, 409], ADMIN)
+        elif kind == 32:
+            self.tally.update(self.send("DELETE", f"/me?others={others}", None, [200]))
+            self.join()
+        elif held:
+            # Nobody else can take a photo from its holder, so this has to work.
+            self.tally.update(self.send("DELETE", f"/photos/{pick.choice(held)}?others={others}", None, [200]))
+
+    def play(self):
+        for _ in range(STEPS):
+            self.step()
+        return self.tally
+
+
+def check_rules():
+    for rule, query in BROKEN.items():
+        assert (ids := sql(query)) == "", (rule, ids)
+
+
+with running_server(), running_server(PORT + 1), ThreadPoolExecutor(MEMBERS) as pool:
+    uploads = [0]
+    plays = [pool.submit(Member(seed, uploads).play) for seed in range(MEMBERS)]
+    while not all(play.done() for play in plays):
+        check_rules()
+        time.sleep(0.1)
+
+    tally = sum((play.result() for play in plays), collections.Counter())
+    check_rules()
+    print(dict(tally))
+    assert all(tally[end] > 0 for end in ["handed_over", "in_grace", "removed"]), tally
