@@ -123,3 +123,21 @@ test "the database refuses to remove a photo early, or to rescue it late" {
     expect_refused("not_rescued_late", "update photo set grace_ends_at = now() + {day}")
   })
 }
+
+test "the database refuses a write that would break a rule about albums" {
+  with_server(() => {
+    (ann, bo) = (join("ann"), join("bo"))
+    (hers, his) = ([ann.upload(1), ann.upload(1)], bo.upload(1))
+    album = ann.add_album(hers)
+
+    // It's a photo that the owner hasn't saved, or someone else's album.
+    expect_refused("entry_member_id_photo_id_fkey", add_entry(ann.id, album, his))
+    expect_refused("entry_member_id_album_id_fkey", add_entry(bo.id, album, his))
+    expect_refused("one_cover", "update entry set is_cover = true")
+    expect_refused("entry_member_id_album_id_sort_key_key", "update entry set sort_key = 1")
+  })
+}
+
+fn add_entry(member: Int, album: Int, photo: Int) -> sql.Statement {
+  "insert into entry (member_id, album_id, photo_id, sort_key) values ({member}, {album}, {photo}, 9)"
+}
