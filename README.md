@@ -64,19 +64,40 @@ savers and room that it's given:
 - Each photo in turn goes to the earliest of its willing savers who still has room. It's left
   without a holder only if none has.
 - Nobody is given more in all than they had room for, or a photo that they didn't offer to hold.
+- Photos are handed over in batches, and for a batch of n, only each photo's first n willing savers
+  with room are read. That picks the same holders as reading all the savers would, and it doesn't
+  matter where a batch ends.
 
-Finding those savers and their room in the database, and saving the choice, are only tested.
+Those proofs stop at the SQL. That it reads just those savers and their present room, takes the
+photos in the right order and saves the choice, is only tested.
 
-**Checked by the database on every commit:**
+**Proved,** of the function that places a photo in an album (src/albums.stet), if it's given the
+other photos in order: it accepts just the positions from 1 to one past the end, and exactly the
+photos from that position on are to move up. The SQL that reads and moves them is only tested.
+
+**Checked by the database on every commit,** whichever route or job made it (src/database.stet):
 - A photo has one holder or a grace deadline, and never both.
 - An account's usage is the sum of the photos that it holds, and is within its allowance.
+- A photo only passes to a saver who is willing.
+- No photo is left in its grace period while a saver is willing and has room. If two writes overlap,
+  this relies on both being serializable, as the server's are.
+- While a photo in grace has savers, it isn't removed before its deadline, its deadline isn't
+  brought forward, and it isn't rescued afterward.
 - An album has only photos that exist and that its owner has saved, and any chosen cover is one of them.
 
-**Only tested:** when a grace period ends, rescues, album order, the stand-in cover, and who may see
-or change what. The tests compare the server with a plain model, race its callers, crash it as an
-account closes, and close an account that's at every quota while others write.
+**Only tested:** that a photo which others may keep is offered to them and not just removed, that
+the grace period lasts 30 days and the photo then goes, which photo is rescued first, album order,
+the stand-in cover, what replies and lists say, and who may see or change what. The tests:
+- compare the server with a plain model, page by page, and its batches with a plain loop;
+- race its callers against each other and against the end of a grace period. Each race gets about a
+  dozen simulated orders or dozens of staggered starts, and most get both. That isn't every order;
+- send every route generated requests, and other members' ids, and check that no reply depends on
+  another member's saves or albums. A new album's id does tell how many have been made in all, and
+  a holder who gives up a photo learns whether anyone kept it;
+- crash it as an account closes, close an account that's at every quota while others write, and run
+  a crowd of clients against two copies of it.
 
-Closing an account is one transaction. With 20,000 photos it took 3 s when each had 5 other savers.
-With 100 it took 8 s to pass them on, and 38 s to withdraw them. Other writes may have to wait for
-it. One that needs over 15 s can fail with 503 on a busy server, and then changes nothing. Deleting
-some of the photos first makes it shorter.
+Closing an account is one transaction. With 20,000 photos it took 4 to 6 s when each had 5 other
+savers. With 100 it took 8 to 11 s to pass them on, and 38 s to withdraw them. Other writes may have
+to wait for it. One that needs over 15 s can fail with 503 on a busy server, and then changes
+nothing. Deleting some of the photos first makes it shorter.
