@@ -89,8 +89,8 @@ photos from that position on are to move up. The SQL that reads and moves them i
 the grace period lasts 30 days and the photo then goes, which photo is rescued first, album order,
 the stand-in cover, what replies and lists say, and who may see or change what. The tests:
 - compare the server with a plain model, page by page, and its batches with a plain loop;
-- race its callers against each other and against the end of a grace period. Each race gets about a
-  dozen simulated orders or dozens of staggered starts, and most get both. That isn't every order;
+- race its callers against each other and against the end of a grace period. Each race gets dozens
+  of staggered starts, and most get 15 to 20 simulated orders too. That isn't every order;
 - send every route generated requests, and other members' ids, and check that no reply depends on
   another member's saves or albums. A new album's id does tell how many have been made in all, and
   a holder who gives up a photo learns whether anyone kept it;
