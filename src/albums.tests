@@ -1,6 +1,7 @@
 import keys { KeyChecks, Keys }
 import tasks
 import server/scenarios
+import server/test_db
 import ./scene { join, test_keys, with_server }
 
 with scenarios
@@ -87,5 +88,24 @@ test "nobody else can set an album's cover, even to a photo that they have saved
     bo.save(a, willing: true)
     expect bo.set_cover(album, a).status() == 404
     expect ann.album(album) == ([a, b], b)
+  })
+}
+
+test "a change to an album doesn't leave a copy of the album behind, for a retry" {
+  with_server(() => {
+    ann = join("ann")
+    photos = List.filled_by(100, _ => ann.upload(1))
+    album = ann.add_album(photos)
+    expect ann.with_key("a").place(album, photos[1], 1).int_at("photos.size") == 100
+    expect ann.with_key("b").set_cover(album, photos[2]).int_at("photos.size") == 100
+    expect test_db.rows("select key from acted_once where length(response) > 1000").is_empty()
+
+    // A retry is answered, and doesn't undo what has been done since.
+    _ = ann.place(album, photos[3], 1)
+    _ = ann.set_cover(album, photos[4])
+    latest = ann.album(album)
+    expect ann.with_key("a").place(album, photos[1], 1).status() == 200
+    expect ann.with_key("b").set_cover(album, photos[2]).status() == 200
+    expect ann.album(album) == latest
   })
 }

@@ -48,7 +48,7 @@ test "uploads at the same time can't share the same room" {
 test "a retried upload is charged once, even if a reply is lost" {
   with_server(() => {
     ann = join("ann")
-    retrying = scene.Person { ..copy ann, client: ann.client.with_header("idempotency-key", "k") }
+    retrying = ann.with_key("k")
     _ = simulate(only: [:lost_reply], () => retrying.try_upload(4))
     expect retrying.try_upload(4).status() == 201
     expect ann.used() == 4

@@ -38,6 +38,11 @@ pub fn join(name: Str, allowance: Int = 100) -> Person {
   Person { id, client: with_token(name, token) }
 }
 
+// The same person, whose requests carry this idempotency key.
+pub fn Person.with_key(self, key: Str) -> Person {
+  Person { id: @id, client: @client.with_header("idempotency-key", key) }
+}
+
 pub fn set_allowance(account: Int, bytes: Int) -> Reply {
   body = json.object().put("allowance_bytes", bytes).finish()
   operator().put("/accounts/{account}/allowance", body)
