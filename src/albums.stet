@@ -8,6 +8,7 @@ import server/row
 import server/row_ids { Id }
 import server/verbs { Verbs }
 import ./access { Albums, Member, Photos }
+import ./replies { Changed, changed }
 import ./units { Name, Paging }
 
 const max_albums = 500
@@ -18,9 +19,11 @@ pub fn add_routes(edit router: http.Router<Text>) {
   router.change("POST /albums", add_album)
   router.query("GET /albums/:id", show_album)
   router.change("DELETE /albums/:id", delete_album)
-  router.change("PUT /albums/:id/photos/:photo_id", place_photo)
   router.change("DELETE /albums/:id/photos/:photo_id", remove_photo)
-  router.change("PUT /albums/:id/cover", set_cover)
+
+  // These reply with the whole album, which `change` would store for each idempotency key.
+  router.change_then("PUT /albums/:id/photos/:photo_id", place_photo, read_album)
+  router.change_then("PUT /albums/:id/cover", set_cover, read_album)
 }
 
 data Summary is Row { id: Id<Albums>, title: Text, cover_photo_id: Int? }
@@ -43,10 +46,6 @@ fn summaries(member: Member) -> sql.Rows<Summary> {
     """
 }
 
-fn find_album(edit tx: Tx, member: Member, id: Int) -> Summary {
-  error.found(tx.find<Summary>(summaries(member), id))
-}
-
 fn list_albums(member: Member, edit tx: Tx, paging: Paging) -> Page<Summary> {
   tx.page<Summary>(summaries(member), "id", paging.page())
 }
@@ -65,7 +64,11 @@ fn add_album(member: Member, edit tx: Tx, new: NewAlbum) -> Created<Album> {
 }
 
 fn show_album(member: Member, edit tx: Tx, id: Int) -> Album {
-  album = find_album(edit tx, member, id)
+  error.found(read_album(member, edit tx, id))
+}
+
+fn read_album(member: Member, edit tx: Tx, id: Int) -> Album? {
+  album = try tx.find<Summary>(summaries(member), id)
   photos = tx.all<AlbumPhoto>("""
     select row_number() over (order by sort_key) as position, photo.id, photo.title
     from {member.entries()} join {member.saved_photos()} on photo.id = entry.photo_id
@@ -83,8 +86,8 @@ type Position = Int where it >= 1
 data Place is Json { position: Position? = none }
 
 // Adds a saved photo to the album, or moves it there. With no position, it goes last.
-fn place_photo(member: Member, edit tx: Tx, id: Int, photo_id: Int, place: Place) -> Album {
-  _ = find_album(edit tx, member, id)
+fn place_photo(member: Member, edit tx: Tx, id: Int, photo_id: Int, place: Place) -> Changed {
+  _ = error.found(tx.one<Int>("select id from {member.albums()} where id = {id}"))
   _ = error.found(tx.one<Int>("select id from {member.saved_photos()} where id = {photo_id}"))
 
   other_keys = tx.all<Int>("""
@@ -105,7 +108,7 @@ fn place_photo(member: Member, edit tx: Tx, id: Int, photo_id: Int, place: Place
     insert into {entries} (album_id, photo_id, sort_key) values ({id}, {photo_id}, {key})
     on conflict (member_id, photo_id, album_id) do update set sort_key = excluded.sort_key
     """)
-  show_album(member, edit tx, id)
+  changed(id)
 }
 
 spec fn is_rising(keys: [Int]) -> Bool {
@@ -136,11 +139,11 @@ fn remove_photo(member: Member, edit tx: Tx, id: Int, photo_id: Int) {
 
 data Cover is Json { photo_id: Int }
 
-fn set_cover(member: Member, edit tx: Tx, id: Int, cover: Cover) -> Album {
+fn set_cover(member: Member, edit tx: Tx, id: Int, cover: Cover) -> Changed {
   tx.execute("update {member.entries()} set is_cover = false where album_id = {id} and is_cover")
   tx.must_change("""
     update {member.shown_entries()} set is_cover = true
     where album_id = {id} and photo_id = {cover.photo_id}
     """)
-  show_album(member, edit tx, id)
+  changed(id)
 }
