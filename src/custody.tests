@@ -1,7 +1,7 @@
 import keys { KeyChecks, Keys }
 import server/scenarios { becomes_true, day, kill, move_clock, start, wait }
 import server/test_db
-import ./scene { column, join, test_keys, with_server, with_server_after }
+import ./scene { column, join, test_keys, with_removal_held_up, with_server, with_server_after }
 
 with scenarios
 with Keys, KeyChecks = test_keys()
@@ -148,8 +148,7 @@ test "a photo lasts to the end of its grace period, and then leaves every album"
 }
 
 test "a photo can't be seen or rescued once its time is up, even before its row is removed" {
-  // This holds up the job that removes it.
-  with_server_after("create rule stuck as on delete to photo do instead nothing", () => {
+  with_removal_held_up(() => {
     (ann, bo) = (join("ann"), join("bo", 0))
     (lost, a, b) = (ann.upload(1), ann.upload(1), ann.upload(1))
     for photo in [lost, a, b] { bo.save(photo, willing: true) }

@@ -2,19 +2,11 @@
 import error
 import keys { KeyChecks, Keys }
 import sql
-import server/db { Db }
 import server/scenarios { day, move_clock }
-import server/test_db
-import ./scene { join, test_keys, with_server, with_server_after }
+import ./scene { commit, join, test_keys, with_removal_held_up, with_server }
 
 with scenarios
 with Keys, KeyChecks = test_keys()
-
-fn commit(statement: sql.Statement) {
-  with db.Pool = db.new_pool(), Db = test_db.of_scene() {
-    db.transaction(tx => tx.execute(statement))
-  }
-}
 
 fn expect_refused(rule: Str, statement: sql.Statement) {
   commit(statement) catch error.Error(e) {
@@ -104,10 +96,7 @@ fn pass_to(account: Int, photo: Int) -> sql.Statement {
 }
 
 test "the database refuses to remove a photo early, or to rescue it late" {
-  // This holds up the job that removes it.
-  stuck: Sql =
-    "create rule stuck as on delete to photo where old.grace_ends_at <= now() do instead nothing"
-  with_server_after(stuck, () => {
+  with_removal_held_up(() => {
     (ann, bo) = (join("ann"), join("bo", 0))
     photo = ann.upload(5)
     bo.save(photo, willing: true)

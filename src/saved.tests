@@ -1,6 +1,6 @@
 import keys { KeyChecks, Keys }
-import server/scenarios
-import ./scene { column, join, test_keys, with_server }
+import server/scenarios { day, move_clock }
+import ./scene { column, commit, join, test_keys, with_removal_held_up, with_server }
 
 with scenarios
 with Keys, KeyChecks = test_keys()
@@ -38,5 +38,42 @@ test "a saver can drop a photo, but its holder has to delete it" {
     expect bo.client.delete("/saved/{photo}").status() == 204
     expect bo.client.delete("/saved/{photo}").status() == 404
     expect ann.status_of(photo) == "charged_to_you"
+  })
+}
+
+test "a photo that has gone frees its place among the saved photos, even before it's removed" {
+  set_time_limit(5m)
+  with_removal_held_up(() => {
+    (ann, bo) = (join("ann"), join("bo"))
+    (first, second) = (ann.upload(1), ann.upload(1))
+    commit("""
+      with added as (
+        insert into photo (title, bytes, grace_ends_at)
+        select 'x', 1, now() + {day} * n from generate_series(1, 20000) n returning id)
+      insert into save (member_id, photo_id, willing) select {bo.id}, id, false from added
+      """)
+    expect bo.try_save(first, willing: false).text_at("code") == "too_many_saved"
+
+    move_clock(day)
+    bo.save(first, willing: false)
+    expect bo.try_save(second, willing: false).text_at("code") == "too_many_saved"
+
+    move_clock(day)
+    expect bo.try_upload(1).status() == 201
+    expect bo.try_upload(1).text_at("code") == "too_many_saved"
+  })
+}
+
+test "a retried save doesn't show a photo that has gone, even before it's removed" {
+  with_removal_held_up(() => {
+    (ann, bo) = (join("ann"), join("bo"))
+    photo = ann.upload(1)
+    bo.save(photo, willing: false)
+    _ = ann.delete(photo, "keep")
+
+    move_clock(day * 30 - 1m)
+    for _ in 0..2 { bo.with_key("k").save(photo, willing: false) }
+    move_clock(1m)
+    expect bo.with_key("k").try_save(photo, willing: false).status() == 409
   })
 }

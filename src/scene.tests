@@ -3,7 +3,7 @@
 import json
 import keys { FakeKeys }
 import sql
-import server/db { Schema }
+import server/db { Db, Schema }
 import server/scenarios { Reply, TestClient, as_user }
 import server/test_db
 import ./database
@@ -21,6 +21,21 @@ pub fn with_server(scene: fn()) { test_db.run(main.main, database.Migrations.ste
 // Runs `setup` on the migrated database before the server starts.
 pub fn with_server_after(setup: Sql, scene: fn()) {
   test_db.run(main.main, database.Migrations.steps, inserts: [setup], scene)
+}
+
+// Holds up the job that removes photos, so that the rows of those that have gone are still there.
+pub fn with_removal_held_up(scene: fn()) {
+  with_server_after(
+    "create rule stuck as on delete to photo where old.grace_ends_at <= now() do instead nothing",
+    scene,
+  )
+}
+
+// Writes to the scene's database, behind the server's back.
+pub fn commit(statement: sql.Statement) {
+  with db.Pool = db.new_pool(), Db = test_db.of_scene() {
+    db.transaction(tx => tx.execute(statement))
+  }
 }
 
 pub fn with_token(name: Str, token: Str) -> TestClient {
