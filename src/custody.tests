@@ -1,7 +1,10 @@
 import keys { KeyChecks, Keys }
 import server/scenarios { becomes_true, day, kill, move_clock, start, wait }
 import server/test_db
-import ./scene { column, join, test_keys, with_removal_held_up, with_server, with_server_after }
+import server/two_worlds
+import ./scene {
+  column, commit, join, operator, test_keys, with_removal_held_up, with_server, with_server_after,
+}
 
 with scenarios
 with Keys, KeyChecks = test_keys()
@@ -183,4 +186,44 @@ test "a long line of savers is followed to its end, across batches" {
       == `{"handed_over":120,"in_grace":30,"removed":0}`
     expect test_db.rows("select id from photo where holder_id = id + 1").size == 120
   })
+}
+
+// In one world Bo still has the rows for a photo that has gone, and they'd fill his quota of saves
+// and his album. This finds each route by itself.
+test "no reply depends on whether a photo that has gone has been removed yet" {
+  set_time_limit(5m)
+  two_worlds.run(with_removal_held_up, worlds => {
+    (ann, bo) = (join("ann"), join("bo"))
+    (lost, kept, _unsaved) = (ann.upload(1), ann.upload(1), ann.upload(1))
+    for photo in [lost, kept] { bo.save(photo, willing: false) }
+    album = bo.add_album([lost])
+    _ = bo.set_cover(album, lost)
+    _ = ann.delete(lost, "keep")
+    move_clock(day * 30)
+    add_saved_photos(bo.id, 19_998, album, in_album: 999)
+
+    // The library wants someone who can tell the worlds apart, so Ann is willing in just one.
+    _ = worlds.secretly_either(
+      owner: ann.client,
+      outsiders: [bo.client, operator()],
+      () => ann.try_save(kept, willing: true),
+      () => {
+        commit("delete from save where photo_id = {lost}")
+        ann.try_save(kept, willing: false)
+      },
+    )
+  })
+}
+
+fn add_saved_photos(member: Int, count: Int, album: Int, in_album: Int) {
+  commit("""
+    with photos as (
+      insert into photo (title, bytes, grace_ends_at)
+      select 'x', 1, now() + {day} from generate_series(1, {count}) returning id),
+    saves as (
+      insert into save (member_id, photo_id, willing) select {member}, id, false from photos)
+    insert into entry (member_id, album_id, photo_id, sort_key)
+    select {member}, {album}, id, id from photos order by id limit {in_album}
+    """)
+  commit("analyze photo, save, entry")
 }
