@@ -38,7 +38,8 @@
 - A rescue that's under way as the grace period ends may succeed or not. One that begins later can't.
 - A photo that's rescued and later given up again gets a new 30 days.
 - An album with no chosen cover, or whose cover has gone, shows its first photo. An empty one has none.
-- A retried change to an album isn't made again, and shows the album as it is now.
+- A retried save or change to an album isn't made again, and shows the photo or album as it is now.
+  If that has gone by the time of the reply, even the first one, the reply is 409 `already_done`.
 - An allowance can't be cut below what the account uses.
 - A member may have 20,000 saved photos, counting those they hold, and 500 albums of 1,000 photos.
   A name or a title has 1 to 200 characters, and a size or an allowance is at most 10^15 bytes.

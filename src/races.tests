@@ -166,6 +166,21 @@ test "a save that's accepted just as the holder leaves keeps the photo" {
   })
 }
 
+test "a photo that's withdrawn while it's being saved isn't left among the saved" {
+  set_time_limit(5m)
+  try_each_start(start => {
+    (ann, bo) = (join("ann"), join("bo"))
+    photo = ann.upload(5)
+
+    (deleted, saved) =
+      race(start, () => ann.delete(photo, "withdraw"), () => bo.try_save(photo, willing: true))
+    expect (deleted.int_at("removed"), saved.status()) is (1, 200 | 404 | 409)
+    if saved.status() == 409 { expect saved.text_at("code") == "already_done" }
+    expect bo.status_of(photo) == "gone" and bo.used() == 0
+    saved.status() == 404
+  })
+}
+
 // The job that removes photos looks twice a second, so here the database is slow enough that a
 // rescue which begins in time can still be under way when the job comes.
 test "a rescue that meets the end of the grace period keeps the photo or loses it, and says which" {

@@ -11,6 +11,7 @@ import server/verbs { Verbs }
 import ./access { Member, Photos }
 import ./accounts
 import ./custody
+import ./replies { Changed, changed }
 import ./units { Paging }
 
 const max_saved_photos = 20_000
@@ -19,8 +20,10 @@ pub fn add_routes(edit router: http.Router<Text>) {
   router.query("GET /saved", list_saved)
   router.query("GET /saved/at-risk", list_at_risk)
   router.query("GET /saved/:id", show_saved)
-  router.change("PUT /saved/:id", save)
   router.change("DELETE /saved/:id", unsave)
+
+  // A stored reply would go on showing a photo that has gone, until its row was removed.
+  router.change_then("PUT /saved/:id", save, read_saved)
 }
 
 type Status is Json, Row = charged_to_you | charged_to_another | at_risk
@@ -72,12 +75,23 @@ fn list_at_risk(member: Member, edit tx: Tx, paging: Paging) -> Page<AtRisk> {
 }
 
 fn show_saved(member: Member, edit tx: Tx, id: Int) -> SavedPhoto {
-  error.found(tx.find<SavedPhoto>(saved_by(member), id))
+  error.found(read_saved(member, edit tx, id))
+}
+
+fn read_saved(member: Member, edit tx: Tx, id: Int) -> SavedPhoto? {
+  tx.find<SavedPhoto>(saved_by(member), id)
+}
+
+// The saves may include some of photos that have gone, but they're much quicker to count.
+fn is_full(edit tx: Tx, member: Member) -> Bool {
+  row.required(tx.one<Int>("select count(*) from {member.saves()}")) >= max_saved_photos
+    and row.required(tx.one<Int>("select count(*) from {member.saved_photos()}"))
+      >= max_saved_photos
 }
 
 // Puts the member at the end of the line of the photo's savers.
 pub fn add(edit tx: Tx, member: Member, photo_id: Int, willing: Bool) {
-  if row.required(tx.one<Int>("select count(*) from {member.saves()}")) >= max_saved_photos {
+  if is_full(edit tx, member) {
     fail error.conflict("you have as many saved photos as you may", code: "too_many_saved")
   }
 
@@ -88,8 +102,8 @@ pub fn add(edit tx: Tx, member: Member, photo_id: Int, willing: Bool) {
 data Wish is Json { willing: Bool }
 
 // Saving a photo again only changes `willing`, and keeps the caller's place in line.
-fn save(member: Member, edit tx: Tx, id: Int, wish: Wish) -> SavedPhoto {
-  if tx.find<SavedPhoto>(saved_by(member), id) is none {
+fn save(member: Member, edit tx: Tx, id: Int, wish: Wish) -> Changed {
+  if read_saved(member, edit tx, id) is none {
     _ = error.found(tx.one<Int>("select id from {member.catalog()} where id = {id}"))
     add(edit tx, member, id, wish.willing)
   } else {
@@ -97,7 +111,7 @@ fn save(member: Member, edit tx: Tx, id: Int, wish: Wish) -> SavedPhoto {
     if wish.willing { custody.rescue_for(edit tx, member.id) }
   }
 
-  show_saved(member, edit tx, id)
+  changed(id)
 }
 
 fn unsave(member: Member, edit tx: Tx, id: Int) {

@@ -36,6 +36,15 @@ class Member:
         assert status in allowed, (method, path, body, status, reply)
         return reply if status < 300 else None
 
+    def save(self, photo, willing):
+        path = f"/saved/{photo}"
+        status, reply = send(self.token, "PUT", path, {"willing": willing}, PORT + self.random.randrange(2))
+        if status == 409 and reply["code"] == "already_done":
+            # It was saved, and then withdrawn before the reply was read.
+            self.send("GET", path, None, [404])
+        else:
+            assert status in [200, 404], (path, status, reply)
+
     def step(self):
         pick = self.random
         saved = self.send("GET", "/saved", None, [200])["items"]
@@ -48,7 +57,7 @@ class Member:
             if reply := self.send("POST", "/photos", body, [201, 409]):
                 self.uploads.append(reply["id"])
         elif kind < 22:
-            self.send("PUT", f"/saved/{photo}", {"willing": pick.random() < 0.5}, [200, 404])
+            self.save(photo, pick.random() < 0.5)
         elif kind < 25:
             self.send("DELETE", f"/saved/{photo}", None, [204, 404, 409])
         elif kind < 28:
