@@ -1,0 +1,64 @@
+#!/usr/bin/env python3
+"""Gives up a full account whose photos each have 100 savers, while a few other members upload.
+
+It takes a few minutes, so the gate doesn't run it. After `stet build`:
+
+    DATA=$(mktemp -d) PORT=8090 PROGRAM=tmp/main kit/bin/with-database slow/popular.py
+"""
+import contextlib, pathlib, sys, threading, time
+from concurrent.futures import ThreadPoolExecutor
+
+sys.path.append(str(pathlib.Path(__file__).parent.parent / "test"))
+from support import call, join, running_server, sql
+
+PHOTOS, FANS, BYSTANDERS = 20_000, 100, 4
+
+
+def add_popular_member():
+    """Returns the token of a new member. Each fan has saved all their photos, but has no room."""
+    token = join("popular", PHOTOS)
+    holder = call(token, "GET", "/me", quiet=True)["id"]
+    sql(f"""
+        insert into photo (title, bytes, uploader_id, holder_id)
+          select 'popular', 1, {holder}, {holder} from generate_series(1, {PHOTOS});
+        update account set used_bytes = {PHOTOS} where id = {holder};
+        insert into save (member_id, photo_id, willing)
+          select account.id, photo.id, true from account, photo
+          where name in ('fan', 'popular') and holder_id = {holder} order by 1, 2;
+        analyze account, photo, save, album, entry""")
+    return token
+
+
+@contextlib.contextmanager
+def while_others_upload():
+    done = threading.Event()
+
+    def upload(token):
+        while not done.wait(0.5):
+            call(token, "POST", "/photos", {"title": "x", "bytes": 1}, 201, quiet=True)
+
+    with ThreadPoolExecutor(BYSTANDERS) as pool:
+        uploads = [pool.submit(upload, join("bystander", 10**6)) for _ in range(BYSTANDERS)]
+        try:
+            yield
+        finally:
+            done.set()
+        for each in uploads:
+            each.result()
+
+
+def withdraw_everything(fan):
+    leaver = add_popular_member()
+    with while_others_upload():
+        assert call(leaver, "DELETE", "/me?others=withdraw")["removed"] == PHOTOS
+        assert call(fan, "GET", "/saved")["items"] == []
+
+        deadline = time.time() + 300
+        while sql("select count(*) from photo where title = 'popular'") != "0":
+            assert time.time() < deadline, "the withdrawn photos' rows are still there"
+            time.sleep(1)
+
+
+with running_server():
+    fans = [join("fan", 0) for _ in range(FANS)]
+    withdraw_everything(fans[0])
