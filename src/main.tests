@@ -1,9 +1,12 @@
 // The rules at the top of main.stet, tried by crashes and strangers. Races are in races.tests.
 import keys { KeyChecks, Keys }
+import sql
 import server/access_test { Customer }
 import server/request_search
 import server/scenarios
-import ./scene { join, operator, test_keys, with_server, with_server_after }
+import server/test_db
+import ./database
+import ./scene { hold_up_removal, join, operator, test_keys, with_server, with_server_after }
 
 with scenarios
 with Keys, KeyChecks = test_keys()
@@ -28,9 +31,9 @@ test "whatever fails, an account is closed and its photos passed on together or 
 }
 
 // The access test works out what an id is by its value, so no two kinds of row may share one.
-fn with_distinct_ids(scene: fn()) {
-  with_server_after("select setval('photo_id_seq', 100000), setval('album_id_seq', 200000)", scene)
-}
+const distinct_ids: Sql = "select setval('photo_id_seq', 100000), setval('album_id_seq', 200000)"
+
+fn with_distinct_ids(scene: fn()) { with_server_after(distinct_ids, scene) }
 
 fn set_up_member(name: Str) -> Customer {
   (member, friend) = (join(name), join("{name}'s friend"))
@@ -85,4 +88,45 @@ fn set_up_near_rescue(name: Str) -> Customer {
 test "no generated request breaks one of the database's rules, or gets a 500" {
   set_time_limit(5m)
   request_search.run(with_distinct_ids, u8(each(0..4)), set_up_near_rescue)
+}
+
+// 100 fans, who have negative ids and no room, save each new photo. A transaction fails once it has
+// deleted 50 of their saves.
+const add_fans: Sql = """
+  do $all$ begin
+  insert into account (id, name, allowance_bytes) select -n, 'fan', 0 from generate_series(1, 100) n;
+
+  create function add_saves() returns trigger language plpgsql as $$ begin
+    insert into save (member_id, photo_id, willing) select id, new.id, true from account where id < 0;
+    return null;
+  end $$;
+  create trigger add_saves after insert on photo for each row execute function add_saves();
+
+  create function touch() returns boolean language plpgsql as $$
+  declare
+    touched int = coalesce(nullif(current_setting('test.touched', true), ''), '0')::int + 1;
+  begin
+    assert touched < 50, 'this request does work for each saver';
+    return set_config('test.touched', touched::text, true) is not null;
+  end $$;
+
+  create function count_delete() returns trigger language plpgsql as $$ begin
+    perform touch();
+    return null;
+  end $$;
+  create trigger count_delete after delete on save for each row when (old.member_id < 0)
+    execute function count_delete();
+  end $all$
+  """
+
+// It's the job's business to remove all the saves of a photo that has gone, so that's held up.
+fn with_fans(scene: fn()) {
+  setup = [distinct_ids, hold_up_removal, add_fans]
+  test_db.run(main, database.Migrations.steps, inserts: setup, scene)
+}
+
+// A photo may have any number of savers, and a long transaction holds up everyone's writes.
+test "no generated request does work for each of a photo's savers" {
+  set_time_limit(5m)
+  request_search.run(with_fans, u8(each(0..2)), set_up_near_rescue)
 }

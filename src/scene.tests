@@ -24,12 +24,10 @@ pub fn with_server_after(setup: Sql, scene: fn()) {
 }
 
 // Holds up the job that removes photos, so that the rows of those that have gone are still there.
-pub fn with_removal_held_up(scene: fn()) {
-  with_server_after(
-    "create rule stuck as on delete to photo where old.grace_ends_at <= now() do instead nothing",
-    scene,
-  )
-}
+pub const hold_up_removal: Sql =
+  "create rule stuck as on delete to photo where old.grace_ends_at <= now() do instead nothing"
+
+pub fn with_removal_held_up(scene: fn()) { with_server_after(hold_up_removal, scene) }
 
 // Writes to the scene's database, behind the server's back.
 pub fn commit(statement: sql.Statement) {
