@@ -30,6 +30,8 @@
 - `willing` only matters for future handovers. To stop holding a photo, its holder deletes it.
 - A holder who lets others keep a photo loses it from their own saves and albums.
 - A photo that nobody else has saved goes at once, as does one in grace whose last saver drops it.
+- A withdrawn photo is out of everyone's sight at once. Its record leaves the database afterward,
+  within a second or so, or longer if thousands go together.
 - When an account closes, its oldest photos find holders first. One that doesn't fit anywhere
   doesn't hold up a smaller one.
 - A photo in grace is handed over as soon as a saver is willing and has room, as after they delete a

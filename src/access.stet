@@ -105,7 +105,8 @@ Saves is tables.OfMember {
 
 pub fn Member.saves(self) -> sql.Writable<Saves> { Saves.writable(@owner) }
 
-// A photo is gone from the moment that its grace period ends, even if its row hasn't been removed.
+// A photo is gone from the moment that it's withdrawn or its grace period ends, even if its row
+// hasn't been removed. Either way, its deadline has passed.
 pub fn Member.saved_photos(self) -> sql.Rows<Photos> {
   Photos.rows()
     .where("id in (select photo_id from {Saves.readable(@owner)})")
@@ -148,10 +149,12 @@ Entries is tables.OfMember {
 pub fn Member.albums(self) -> sql.Writable<Albums> { Albums.writable(@owner) }
 pub fn Member.entries(self) -> sql.Writable<Entries> { Entries.writable(@owner) }
 
-// Leaves out the entries for a photo whose grace period has just ended, as `saved_photos` does.
+// Leaves out the entries for a photo that has just gone, as `saved_photos` does. This looks up each
+// entry's photo. With `not exists`, Postgres would compare each entry with every photo that has
+// gone, expecting none, and there may be thousands.
 pub fn Member.shown_entries(self) -> sql.Writable<Entries> {
   @entries().where("""
-    not exists (
-      select 1 from {Photos.rows()} where photo.id = entry.photo_id and photo.grace_ends_at <= now())
+    (select photo.grace_ends_at is null or photo.grace_ends_at > now()
+      from {Photos.rows()} where photo.id = entry.photo_id)
     """)
 }

@@ -21,7 +21,7 @@ pub fn add_routes(edit router: http.Router<Text>) {
   router.change("POST /accounts/:id/token", replace_token, key: :ignored)
   router.query("GET /me", show_own_account)
 
-  // This may pass on thousands of photos, or remove them from everyone's albums.
+  // This may pass on thousands of photos.
   router.with(http.Options { time_limit: 5m }, slow => slow.change("DELETE /me", close_account))
 }
 

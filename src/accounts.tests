@@ -1,5 +1,5 @@
 import keys { KeyChecks, Keys }
-import server/scenarios { anonymous }
+import server/scenarios { anonymous, becomes_true }
 import server/test_db
 import ./scene { join, operator, test_keys, with_server }
 
@@ -68,7 +68,7 @@ test "closing an account can withdraw what it holds, but not what it only saved"
 
     expect ann.close("withdraw").int_at("removed") == 1
     expect bo.album(album) == ([his], his) and bo.used() == 2
-    expect test_db.rows("select id from photo") == [[some("{his}")]]
+    expect becomes_true(2s, () => test_db.rows("select id from photo") == [[some("{his}")]])
     expect test_db.rows("select id from album") == [[some("{album}")]]
     expect test_db.rows("select name from account") == [[some("bo")]]
   })

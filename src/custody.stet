@@ -28,22 +28,22 @@ pub fn give_up(edit tx: Tx, member: Member, photo_ids: [Int], others: Others) ->
       select coalesce(sum(photo.bytes), 0) from {held} where photo.id = any({photo_ids}))
     """)
 
-  match others {
-    :withdraw => {
-      removed = tx.execute_and_count("delete from {held} where id = any({photo_ids})")
-      Outcome { handed_over: 0, in_grace: 0, removed }
-    }
-    :keep => {
-      tx.execute("""
-        update {access.all_photos()}
-        set holder_id = null, uploader_id = null, grace_ends_at = now() + {grace_period}
-        where id = any({photo_ids}) and holder_id = {member.id}
-        """)
-      removed = drop_saves(edit tx, member, photo_ids)
-      handed_over = find_holders(edit tx, photo_ids)
-      Outcome { handed_over, in_grace: photo_ids.size - removed - handed_over, removed }
-    }
+  // A withdrawn photo has gone at once, like one whose grace period is over, and `remove_expired`
+  // deletes everyone's saves of it later. Its deadline is long past, since a transaction that began
+  // just before this one would take `now()` for the future, and could rescue it.
+  tx.execute("""
+    update {access.all_photos()}
+    set holder_id = null, uploader_id = null,
+      grace_ends_at = case when {others is :keep} then now() + {grace_period} else 'epoch' end
+    where id = any({photo_ids}) and holder_id = {member.id}
+    """)
+  removed = drop_saves(edit tx, member, photo_ids)
+  if others is :withdraw {
+    return Outcome { handed_over: 0, in_grace: 0, removed: photo_ids.size }
   }
+
+  handed_over = find_holders(edit tx, photo_ids)
+  Outcome { handed_over, in_grace: photo_ids.size - removed - handed_over, removed }
 }
 
 // Takes the photos out of the member's saves and albums. One that nobody has saved then goes at
@@ -71,7 +71,7 @@ pub fn rescue_for(edit tx: Tx, account_id: Int) {
   _ = find_holders(edit tx, photo_ids)
 }
 
-// Removes each photo whose grace period is over, and with it every save and album entry.
+// Removes each photo that's withdrawn or out of grace, and with it every save and album entry.
 pub fn remove_expired() { access.grace_deadlines().when_due(remove_photo) }
 
 fn remove_photo(_owner: Text, edit tx: Tx, id: Str) {

@@ -169,6 +169,23 @@ test "a photo can't be seen or rescued once its time is up, even before its row 
   })
 }
 
+test "a withdrawn photo can't be seen or rescued before its row is removed, even by a slow clock" {
+  with_removal_held_up(() => {
+    (ann, bo) = (join("ann"), join("bo", 0))
+    photo = ann.upload(1)
+    bo.save(photo, willing: true)
+    album = bo.add_album([photo])
+    expect ann.delete(photo, "withdraw").body == `{"handed_over":0,"in_grace":0,"removed":1}`
+
+    move_clock(-1m)
+    expect bo.set_allowance(9).int_at("used_bytes") == 0
+    expect bo.try_save(photo, willing: true).status() == 404
+    expect bo.album(album) == ([], none) and bo.status_of(photo) == "gone"
+    expect bo.client.get("/saved/at-risk").int_at("items.size") == 0
+    expect test_db.rows("select id from photo").size == 1
+  })
+}
+
 // Accounts 2 to 121 each have room for one photo, and have saved all 150, in that order.
 test "a long line of savers is followed to its end, across batches" {
   setup: Sql = """

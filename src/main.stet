@@ -14,7 +14,10 @@
 // - A photo passes to someone who isn't willing to hold it. The rule holder_is_willing refuses it.
 // - A photo that has savers goes before its grace period ends, or comes back afterward. The rules
 //   not_removed_early, grace_not_shortened and not_rescued_late refuse it.
-// - An album shows a photo that has gone, or has one as its cover. Foreign keys remove its entry.
+// - An album shows a photo that has gone, or has one as its cover. access.stet hides it until a job
+//   removes it, and foreign keys then remove its entry.
+// - A popular photo can't be withdrawn, or holds everyone up. Its saves are left to that job, and
+//   main.tests searches every route for a request that does work for each saver.
 // - A member reaches another's albums or saves. A statement can only name a table through
 //   access.stet.
 

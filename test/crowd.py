@@ -11,7 +11,7 @@ MEMBERS, STEPS = 8, 250
 BROKEN = {
     "a photo is in grace though a saver could hold it": """
         select photo.id from photo, save, account
-        where holder_id is null and photo_id = photo.id and member_id = account.id and willing
+        where grace_ends_at > now() and photo_id = photo.id and member_id = account.id and willing
           and bytes + (select coalesce(sum(bytes), 0) from photo where holder_id = account.id)
             <= allowance_bytes""",
     "a photo has no savers": "select id from photo except select photo_id from save",
