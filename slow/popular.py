@@ -9,7 +9,7 @@ import contextlib, pathlib, sys, threading, time
 from concurrent.futures import ThreadPoolExecutor
 
 sys.path.append(str(pathlib.Path(__file__).parent.parent / "test"))
-from support import call, join, running_server, sql
+from support import ADMIN, call, join, running_server, sql
 
 PHOTOS, FANS, BYSTANDERS = 20_000, 100, 4
 
@@ -59,6 +59,24 @@ def withdraw_everything(fan):
             time.sleep(1)
 
 
+def rescue_one_at_a_time(fan):
+    """The fan has room for one of the photos in grace, and deleting that makes room for the next."""
+    leaver = add_popular_member()
+    with while_others_upload():
+        assert call(leaver, "DELETE", "/me?others=keep")["in_grace"] == PHOTOS
+        first = call(fan, "GET", "/saved/at-risk")["items"][0]["id"]
+        assert call(ADMIN, "PUT", "/accounts/1/allowance", {"allowance_bytes": 1})["used_bytes"] == 1
+
+        began = time.time()
+        for photo in range(first, first + 5):
+            call(fan, "DELETE", f"/photos/{photo}?others=withdraw")
+        assert time.time() - began < 5, "deleting a photo is slow"
+
+        raised = call(ADMIN, "PUT", "/accounts/1/allowance", {"allowance_bytes": PHOTOS})
+        assert raised["used_bytes"] == PHOTOS - 5
+
+
 with running_server():
     fans = [join("fan", 0) for _ in range(FANS)]
     withdraw_everything(fans[0])
+    rescue_one_at_a_time(fans[0])
