@@ -91,7 +91,7 @@ test "no generated request breaks one of the database's rules, or gets a 500" {
 }
 
 // 100 fans, who have negative ids and no room, save each new photo. A transaction fails once it has
-// deleted 50 of their saves.
+// read or deleted 50 of their saves, unless it has put a photo in grace and so has to offer it.
 const add_fans: Sql = """
   do $all$ begin
   insert into account (id, name, allowance_bytes) select -n, 'fan', 0 from generate_series(1, 100) n;
@@ -116,6 +116,16 @@ const add_fans: Sql = """
   end $$;
   create trigger count_delete after delete on save for each row when (old.member_id < 0)
     execute function count_delete();
+
+  alter table save enable row level security, force row level security;
+  create policy count_read on save using (member_id > 0 or touch()) with check (true);
+
+  create function excuse() returns trigger language plpgsql as $$ begin
+    perform set_config('test.touched', '-1000000', true);
+    return null;
+  end $$;
+  create trigger excuse after update on photo for each row
+    when (old.holder_id is not null and new.grace_ends_at > now()) execute function excuse();
   end $all$
   """
 
@@ -126,7 +136,7 @@ fn with_fans(scene: fn()) {
 }
 
 // A photo may have any number of savers, and a long transaction holds up everyone's writes.
-test "no generated request does work for each of a photo's savers" {
+test "no generated request does work for each of a photo's savers, but to offer it to them" {
   set_time_limit(5m)
   request_search.run(with_fans, u8(each(0..2)), set_up_near_rescue)
 }
