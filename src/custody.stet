@@ -4,7 +4,7 @@ import sql { Row }
 import server/db { Tx }
 import server/http
 import ./access { Member }
-import ./succession { Decision, Offer, Orphan, Rooms }
+import ./succession { Decision, Offer, Orphan }
 import ./units { ByteCount, PhotoSize }
 
 const grace_period = 24h * 30
@@ -58,9 +58,13 @@ pub fn drop_saves(edit tx: Tx, member: Member, photo_ids: [Int]) -> Int {
 
 // Call this whenever an account gains room or becomes willing, so that no photo stays in grace
 // while someone could take it. Those that are closest to going come first.
+//
+// No other saver is read. One who could take such a photo would already have it, as the rule
+// no_photo_stranded makes sure.
 pub fn rescue_for(edit tx: Tx, account_id: Int) {
-  photo_ids = tx.all<Int>("""
-    select photo.id
+  offers = tx.all<OfferRow>("""
+    select photo.id as photo_id, bytes, account.id as account, save.id as place,
+      allowance_bytes - used_bytes as room
     from {access.all_accounts()}
       join {access.all_saves()} on save.member_id = account.id
       join {access.all_photos()} on photo.id = save.photo_id
@@ -68,7 +72,7 @@ pub fn rescue_for(edit tx: Tx, account_id: Int) {
       and bytes <= allowance_bytes - used_bytes
     order by grace_ends_at, photo.id
     """)
-  _ = find_holders(edit tx, photo_ids)
+  for batch in decide(offers).chunks(batch_size) { _ = save_handovers(edit tx, batch) }
 }
 
 // Removes each photo that's withdrawn or out of grace, and with it every save and album entry.
@@ -82,8 +86,8 @@ fn remove_photo(_owner: Text, edit tx: Tx, id: Str) {
 fn find_holders(edit tx: Tx, photo_ids: [Int]) -> Int {
   var handed_over = 0
   for batch in photo_ids.chunks(batch_size) {
-    (photos, rooms) = load_offers(edit tx, batch)
-    handed_over += save_handovers(edit tx, succession.choose_holders(photos, rooms))
+    offers = load_offers(edit tx, batch)
+    handed_over += save_handovers(edit tx, decide(offers))
   }
 
   handed_over
@@ -93,8 +97,8 @@ data OfferRow is Row { photo_id: Int, bytes: PhotoSize, account: Int, place: Int
 
 // A photo may have any number of savers, but only the first few with room matter. This has to read
 // what succession.is_shortlist describes, which is proved to be enough.
-fn load_offers(edit tx: Tx, photo_ids: [Int]) -> (List<Orphan>, Rooms) {
-  rows = tx.all<OfferRow>("""
+fn load_offers(edit tx: Tx, photo_ids: [Int]) -> List<OfferRow> {
+  tx.all<OfferRow>("""
     select photo.id as photo_id, photo.bytes, offer.account, offer.place, offer.room
     from {access.all_photos()}, lateral (
       select account.id as account, save.id as place, allowance_bytes - used_bytes as room
@@ -104,7 +108,10 @@ fn load_offers(edit tx: Tx, photo_ids: [Int]) -> (List<Orphan>, Rooms) {
     where photo.id = any({photo_ids}) and photo.holder_id is null
     order by array_position({photo_ids}::bigint[], photo.id)
     """)
+}
 
+// The photos take their turns in the order of the rows.
+fn decide(rows: [OfferRow]) -> List<Decision> {
   var photos = Map<Int, Orphan>()
   for row in rows {
     photos.get_or_insert(row.photo_id, Orphan {
@@ -114,7 +121,7 @@ fn load_offers(edit tx: Tx, photo_ids: [Int]) -> (List<Orphan>, Rooms) {
     }).offers.push(Offer { account: row.account, place: row.place })
   }
 
-  (photos.values(), Map.of(rows, row => (row.account, row.room)))
+  succession.choose_holders(photos.values(), Map.of(rows, row => (row.account, row.room)))
 }
 
 // Returns how many photos got a holder.

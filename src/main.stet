@@ -7,7 +7,8 @@
 // - A photo is neither charged to one account nor in its grace period, or is both. The constraint
 //   held_or_in_grace refuses it.
 // - A handover skips an earlier willing saver with room. succession.stet proves the choice, and
-//   that a batch reads enough savers for it. batches.tests tests the statements around it.
+//   that a batch reads enough savers for it. batches.tests tests the statements around it. A rescue
+//   reads just the one saver, since the next rule leaves no other who could take the photo.
 // - A photo is lost though a saver could hold it. Whatever gives an account room, or makes it
 //   willing, has to call custody.rescue_for. The rule no_photo_stranded refuses a commit that
 //   forgot to.
@@ -16,8 +17,8 @@
 //   not_removed_early, grace_not_shortened and not_rescued_late refuse it.
 // - An album shows a photo that has gone, or has one as its cover. access.stet hides it until a job
 //   removes it, and foreign keys then remove its entry.
-// - A popular photo can't be withdrawn, or holds everyone up. Its saves are left to that job, and
-//   main.tests searches every route for a request that does work for each saver.
+// - Withdrawing or rescuing a popular photo fails, or holds everyone up. Neither touches the other
+//   savers' rows, and main.tests searches every route for a request that does.
 // - A member reaches another's albums or saves. A statement can only name a table through
 //   access.stet.
 
