@@ -15,14 +15,14 @@ import ./units { ByteCount, Name, Paging }
 pub fn add_routes(edit router: http.Router<Text>) {
   router.query("GET /accounts", list_accounts)
   router.change("POST /accounts", add_account)
-  router.change("PUT /accounts/:id/allowance", set_allowance)
 
   // A token is never stored, so a retry can't be sent the same one. It gets a new one.
   router.change("POST /accounts/:id/token", replace_token, key: :ignored)
   router.query("GET /me", show_own_account)
-
-  // This may pass on thousands of photos.
-  router.with(http.Options { time_limit: 5m }, slow => slow.change("DELETE /me", close_account))
+  router.with(custody.handover_options, slow => {
+    slow.change("PUT /accounts/:id/allowance", set_allowance)
+    slow.change("DELETE /me", close_account)
+  })
 }
 
 data Account is Json, Row { id: Id<Accounts>, name: Text, allowance_bytes: Int, used_bytes: Int }

@@ -12,6 +12,10 @@ const grace_period = 24h * 30
 // How many photos are handed over with each round of statements.
 const batch_size = 100
 
+// For a route that may hand over thousands of photos. Other writes only make way for that a fifth
+// of the time, so if one has just run, the next may have to wait a minute for its turn.
+pub const handover_options = http.Options { time_limit: 5m }
+
 pub type Others = keep | withdraw
 
 // The holder has to choose, since neither can be undone.

@@ -17,7 +17,9 @@ pub fn add_routes(edit router: http.Router<Text>) {
   router.query("GET /photos", list_photos)
   router.query("GET /photos/:id", show_photo)
   router.change("POST /photos", upload)
-  router.change("DELETE /photos/:id", delete_photo)
+
+  // The room that this frees may rescue thousands of smaller photos.
+  router.with(custody.handover_options, slow => slow.change("DELETE /photos/:id", delete_photo))
 }
 
 data Photo is Json, Row { id: Id<Photos>, title: Text, bytes: Int, uploader_id: Int? }
