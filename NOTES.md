@@ -3,7 +3,17 @@
 ## Open questions
 - **May someone who inherited a photo withdraw it from everyone?** SPEC.md gives that choice to the
   person whose allowance the photo counts against, so today they may, even though the uploader let
-  others keep it. The uploader has no say once they have deleted it.
+  others keep it. The uploader has no say once they have deleted it. So a stranger who saves a photo
+  early can inherit it and take it out of every album, as can an heir who leaves with `withdraw`.
+  The alternative is that an heir can only pass a photo on.
+- **Must closing an account be all or nothing?** Today it is, so while a very popular member's photos
+  are passed on, everyone's writes can wait up to 15 s, and the close can fail (README.md). The
+  alternative is to close at once and pass the photos on in the background, with no counts in the
+  reply.
+- **Should there be a limit on what's in grace?** There's none. A member can fill their allowance,
+  have a friend save it all, give it up and start again, and nobody is charged for 30 days.
+- **Should a member's requests have a rate limit?** There's none. Each write with an idempotency key
+  stores about a kilobyte for a day, outside any quota.
 - **Who are "the rest" that get a grace period?** Taken to be the photos for which no holder was
   found. Once a photo has a new holder, its other savers keep it with no deadline.
 - **How long is the grace period?** SPEC.md doesn't say. It's 30 days.

@@ -64,12 +64,12 @@ savers and room that it's given:
 - Each photo in turn goes to the earliest of its willing savers who still has room. It's left
   without a holder only if none has.
 - Nobody is given more in all than they had room for, or a photo that they didn't offer to hold.
-- Photos are handed over in batches, and for a batch of n, only each photo's first n willing savers
-  with room are read. That picks the same holders as reading all the savers would, and it doesn't
-  matter where a batch ends.
+- For a batch of n photos, it's enough to give it each one's first n willing savers with room. It
+  picks the same holders as it would from all the savers, and it doesn't matter where a batch ends.
 
-Those proofs stop at the SQL. That it reads just those savers and their present room, takes the
-photos in the right order and saves the choice, is only tested.
+Those proofs stop at the SQL. That it reads those savers and their present room, takes the photos in
+the right order and saves the choice, is only tested. A rescue reads just the saver who has gained
+room or become willing, and relies on the database's check below that no other could take the photo.
 
 **Proved,** of the function that places a photo in an album (src/albums.stet), if it's given the
 other photos in order: it accepts just the positions from 1 to one past the end, and exactly the
@@ -83,21 +83,26 @@ photos from that position on are to move up. The SQL that reads and moves them i
   this relies on both being serializable, as the server's are.
 - While a photo in grace has savers, it isn't removed before its deadline, its deadline isn't
   brought forward, and it isn't rescued afterward.
-- An album has only photos that exist and that its owner has saved, and any chosen cover is one of them.
+- An album has only photos that its owner has saved, and any chosen cover is one of them.
 
 **Only tested:** that a photo which others may keep is offered to them and not just removed, that
-the grace period lasts 30 days and the photo then goes, which photo is rescued first, album order,
-the stand-in cover, what replies and lists say, and who may see or change what. The tests:
+the grace period lasts 30 days, that a photo which is withdrawn or out of time is hidden at once and
+then removed, which photo is rescued first, album order, the stand-in cover, what replies and lists
+say, and who may see or change what. The tests:
 - compare the server with a plain model, page by page, and its batches with a plain loop;
 - race its callers against each other and against the end of a grace period. Each race gets dozens
   of staggered starts, and most get 15 to 20 simulated orders too. That isn't every order;
 - send every route generated requests, and other members' ids, and check that no reply depends on
   another member's saves or albums. A new album's id does tell how many have been made in all, and
   a holder who gives up a photo learns whether anyone kept it;
+- check that no route shows or counts a photo that's waiting to be removed, and that none does work
+  for each of a photo's savers, except to offer it to them;
 - crash it as an account closes, close an account that's at every quota while others write, and run
   a crowd of clients against two copies of it.
 
-Closing an account is one transaction. With 20,000 photos it took 4 to 6 s when each had 5 other
-savers. With 100 it took 8 to 11 s to pass them on, and 38 s to withdraw them. Other writes may have
-to wait for it. One that needs over 15 s can fail with 503 on a busy server, and then changes
-nothing. Deleting some of the photos first makes it shorter.
+Closing an account is one transaction, and other writes may have to wait up to 15 s for it.
+Withdrawing 20,000 photos took 2 s. Passing them on took 4 to 6 s when each had 5 other savers, 7 to
+10 s with 100, and 27 s with 450. One that needs over 15 s can fail with 503 on a busy server, and
+then changes nothing. Deleting some of the photos first makes it shorter. A close or a large rescue
+that follows another may wait a minute for its turn. slow/popular.py, which the gate doesn't run,
+tries these with 100 savers.
