@@ -4,7 +4,7 @@ A photo catalog, served over HTTP and kept in Postgres. A photo can be in many p
 counts against one person's allowance. When that holder deletes it or closes their account, they
 either withdraw it from everyone or let its savers keep it. It then passes to the earliest willing
 saver with room. If there's none, it's at risk for 30 days, and then goes. Only records are kept,
-and no image data. NOTES.md has the finer rules and the open questions.
+and no image data. NOTES.md has the finer rules.
 
 ## Running it
 Set `DATABASE_URL` to an empty database on Postgres 14 or later. `HOST` and `PORT` default to
@@ -28,6 +28,12 @@ Once it's listening, this has Ann leave, and her photo pass to Bo:
     api $ann DELETE '/me?others=keep'                  # "in_grace":1
     api $bo GET /saved/at-risk                         # Harbor, and when it will go
     api $bo PUT /saved/1 --json '{"willing": true}'    # "status":"charged_to_you"
+
+**Two things have no limit,** so admit only members whom you trust with them:
+- What's in grace. A member can fill their allowance, have a friend save it all, give it up and
+  start again, and nobody is charged for those photos for 30 days.
+- How often a member calls. Each write with an idempotency key stores about a kilobyte for a day,
+  outside any quota. If you need a rate limit, put one in front of the service.
 
 ## Routes
 | The operator sends | With | To |
@@ -100,7 +106,7 @@ say, and who may see or change what. The tests:
 - crash it as an account closes, close an account that's at every quota while others write, and run
   a crowd of clients against two copies of it.
 
-Closing an account is one transaction, and other writes may have to wait up to 15 s for it.
+Closing an account is all or nothing, and other writes may have to wait up to 15 s for it.
 Withdrawing 20,000 photos took 2 s. Passing them on took 4 to 6 s when each had 5 other savers, 7 to
 10 s with 100, and 27 s with 450. One that needs over 15 s can fail with 503 on a busy server, and
 then changes nothing. Deleting some of the photos first makes it shorter. A close or a large rescue
