@@ -52,7 +52,7 @@ Once it's listening, this has Ann leave, and her photo pass to Bo:
 | `DELETE /photos/:id` | `?others=keep` or `withdraw` | Give up a photo that they hold |
 | `PUT /saved/:id` | `willing` | Save a photo, and say whether they'd hold it |
 | `DELETE /saved/:id` | | Drop a photo that they don't hold |
-| `GET /saved`, `GET /saved/:id` | | See each one's `status`: `charged_to_you`, `charged_to_another` or `at_risk` |
+| `GET /saved`, `GET /saved/:id` | | See each one's `status`: `charged_to_you`, `charged_to_another` or `at_risk`, and whether it's `inherited`: held by them, but uploaded by another |
 | `GET /saved/at-risk` | | See those in grace, soonest first, with `grace_ends_at` and the room that they lack, `bytes_short` |
 | `POST /albums` | `title` | Add an album |
 | `GET /albums`, `GET /albums/:id`, `DELETE /albums/:id` | | List, see or delete their albums |

@@ -93,6 +93,12 @@ pub fn Member.held_photos(self) -> sql.Writable<Photos, sql.Everyone> {
   Photos.rows().restrict_to("holder_id = {@id}")
 }
 
+// Whether the member holds a photo that they didn't upload. A photo names its uploader only until
+// they give it up, and they can't save it again after that, so it never comes back to them.
+pub fn Member.has_inherited(self) -> sql.Fragment<Photos> {
+  "holder_id is not distinct from {@id} and uploader_id is null"
+}
+
 // ## Saves
 
 pub type Saves {}

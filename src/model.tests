@@ -15,6 +15,7 @@ data Saver { who: Int, willing: Bool, step: Int }
 data Photo {
   id: Int,
   bytes: Int,
+  uploader_id: Int,  // An account's id, since someone new takes over a leaver's index.
   holder: Int?,
   savers: List<Saver>,
   is_shared: Bool = true,
@@ -35,6 +36,10 @@ data Model {
 fn Album.cover(self) -> Int? { @chosen_cover else @photos.first() }
 
 fn Photo.is_saved_by(self, who: Int) -> Bool { @savers.any(saver => saver.who == who) }
+
+fn Photo.is_inherited_by(self, who: Int, person: Person) -> Bool {
+  @holder == some(who) and @uploader_id != person.id
+}
 
 fn Photo.saver(self, who: Int) -> Saver {
   @savers.first_where(saver => saver.who == who) else panic("they have saved it")
@@ -86,7 +91,8 @@ fn upload(edit model: Model, who: Int, person: Person, bytes: Int) {
   expect reply.status() == if bytes <= model.room(who) { 201 } else { 409 }
   if reply.status() != 201 { return }
   savers: List<Saver> = [Saver { who, willing: true, step: model.step }]
-  model.photos.push(Photo { id: reply.int_at("id"), bytes, holder: who, savers })
+  id = reply.int_at("id")
+  model.photos.push(Photo { id, bytes, uploader_id: person.id, holder: who, savers })
 }
 
 fn save(edit photo: Photo, who: Int, person: Person, willing: Bool, step: Int) {
@@ -258,7 +264,7 @@ fn read_list<T: Json + Owned + Copy>(person: Person, path: Str, limit: Int) -> L
   }
 }
 
-data Saved is Json { id: Int, bytes: Int, willing: Bool, status: Text }
+data Saved is Json { id: Int, bytes: Int, willing: Bool, status: Text, inherited: Bool }
 data AtRisk is Json { id: Int, bytes: Int, willing: Bool, bytes_short: Int }
 data Shared is Json { id: Int, bytes: Int, uploader_id: Int }
 data Summary is Json { id: Int, cover_photo_id: Int? }
@@ -272,7 +278,8 @@ fn compare_saves(model: Model, who: Int, person: Person, limit: Int) {
         some(holder) => if holder == who { "charged_to_you" } else { "charged_to_another" }
       }
 
-      Saved { id: photo.id, bytes: photo.bytes, willing: photo.saver(who).willing, status }
+      (willing, inherited) = (photo.saver(who).willing, photo.is_inherited_by(who, person))
+      Saved { id: photo.id, bytes: photo.bytes, willing, status, inherited }
     })
 
   at_risk = saved.filter(photo => photo.holder is none).sorted_by(photo => photo.deadline)

@@ -35,6 +35,7 @@ data SavedPhoto is Json, Row {
   saved_at: Moment,
   willing: Bool,
   status: Status,
+  inherited: Bool,
   grace_ends_at: Moment?,
 }
 
@@ -45,7 +46,8 @@ fn saved_by(member: Member) -> sql.Rows<SavedPhoto> {
         when holder_id is null then 'at_risk'
         when holder_id = {member.id} then 'charged_to_you'
         else 'charged_to_another'
-      end as status
+      end as status,
+      ({member.has_inherited()}) as inherited
     from {member.saves()} join {member.saved_photos()} on photo.id = save.photo_id
     """
 }

@@ -77,3 +77,22 @@ test "a retried save doesn't show a photo that has gone, even before it's remove
     expect bo.with_key("k").try_save(photo, willing: false).status() == 409
   })
 }
+
+test "a photo is inherited only for a holder who didn't upload it, by a handover or a rescue" {
+  with_server(() => {
+    (ann, bo, cy) = (join("ann"), join("bo"), join("cy"))
+    photo = ann.upload(6)
+    bo.save(photo, willing: true)
+    expect cy.try_save(photo, willing: false).json_at("inherited") == "false"
+    expect ann.standing(photo) == ("charged_to_you", false)
+
+    _ = ann.delete(photo, "keep")
+    expect bo.standing(photo) == ("charged_to_you", true)
+    expect bo.client.get("/saved").json_at("items.0.inherited") == "true"
+    expect cy.standing(photo) == ("charged_to_another", false)
+
+    _ = bo.delete(photo, "keep")
+    expect cy.standing(photo) == ("at_risk", false)
+    expect cy.try_save(photo, willing: true).json_at("inherited") == "true"
+  })
+}

@@ -91,6 +91,12 @@ pub fn Person.status_of(self, photo: Int) -> Text {
   if reply.status() == 404 { "gone" } else { reply.text_at("status") }
 }
 
+// A saved photo's `status` and `inherited`.
+pub fn Person.standing(self, photo: Int) -> (Text, Bool) {
+  reply = @client.get("/saved/{photo}")
+  (reply.text_at("status"), json.decode<Bool>(reply.json_at("inherited")))
+}
+
 pub fn Person.place(self, album: Int, photo: Int, position: Int? = none) -> Reply {
   body = if position is some(at) { json.object().put("position", at) } else { json.object() }
   @client.put("/albums/{album}/photos/{photo}", body.finish())
