@@ -49,7 +49,7 @@ Once it's listening, this has Ann leave, and her photo pass to Bo:
 | `DELETE /me` | `?others=keep` or `withdraw` | Close their account |
 | `POST /photos` | `title`, `bytes` | Share a photo, which is charged to them |
 | `GET /photos`, `GET /photos/:id` | Optional `?uploader_id=` on the list | Browse the catalog |
-| `DELETE /photos/:id` | `?others=keep` or `withdraw` | Give up a photo that they hold |
+| `DELETE /photos/:id` | `?others=keep` or `withdraw` | Give up a photo that they hold. Withdrawing one that they inherited gets 409 `not_the_uploader` |
 | `PUT /saved/:id` | `willing` | Save a photo, and say whether they'd hold it |
 | `DELETE /saved/:id` | | Drop a photo that they don't hold |
 | `GET /saved`, `GET /saved/:id` | | See each one's `status`: `charged_to_you`, `charged_to_another` or `at_risk`, and whether it's `inherited`: held by them, but uploaded by another |

@@ -69,7 +69,7 @@ def rescue_one_at_a_time(fan):
 
         began = time.time()
         for photo in range(first, first + 5):
-            call(fan, "DELETE", f"/photos/{photo}?others=withdraw")
+            call(fan, "DELETE", f"/photos/{photo}?others=keep")
         assert time.time() - began < 5, "deleting a photo is slow"
 
         raised = call(ADMIN, "PUT", "/accounts/1/allowance", {"allowance_bytes": PHOTOS})

@@ -52,7 +52,7 @@ test "a photo passes to the earliest willing saver with room, and stays in the o
     expect exact.status_of(photo) == "charged_to_you" and ann.status_of(photo) == "gone"
     expect ann.album(hers) == ([], none) and unwilling.album(theirs) == ([photo], photo)
 
-    // The new holder has the same choice.
+    // The new holder can pass it on in turn.
     expect exact.delete(photo, "keep").int_at("handed_over") == 1
     expect late.used() == 5 and exact.used() == 0
   })

@@ -137,6 +137,12 @@ fn delete(edit model: Model, at: Int, who: Int, people: [Person], others_keep: B
   (id, others) = (model.photos[at].id, if others_keep { "keep" } else { "withdraw" })
   if model.photos[at].holder != some(who) { expect people[who].delete(id, others).status() == 404 }
   holder = model.photos[at].holder else return
+  if not others_keep and model.photos[at].is_inherited_by(holder, people[holder]) {
+    refusal = people[holder].delete(id, others)
+    expect refusal.status() == 409 and refusal.text_at("code") == "not_the_uploader"
+    return
+  }
+
   model.give_up(holder, id, others_keep)
   check_outcome(edit model, [id], people[holder].delete(id, others))
 }

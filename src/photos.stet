@@ -53,7 +53,16 @@ fn upload(member: Member, edit tx: Tx, new: NewPhoto) -> Created<Photo> {
 
 // Only its holder deletes a photo. Anyone else gets 404.
 fn delete_photo(member: Member, edit tx: Tx, id: Int, choice: Choice) -> Outcome {
-  _ = error.found(tx.one<Int>("select id from {member.held_photos()} where id = {id}"))
+  is_inherited = error.found(
+    tx.one<Bool>("select {member.has_inherited()} from {member.held_photos()} where id = {id}")
+  )
+  if is_inherited and choice.others is :withdraw {
+    fail error.conflict(
+      "only its uploader can withdraw a photo, so use others=keep to pass it on",
+      code: "not_the_uploader",
+    )
+  }
+
   outcome = custody.give_up(edit tx, member, [id], choice.others)
   custody.rescue_for(edit tx, member.id)
   outcome

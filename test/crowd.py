@@ -27,7 +27,7 @@ class Member:
         self.join()
 
     def join(self):
-        self.token = join("member", 8)
+        self.token, self.own_uploads = join("member", 8), set()
         self.id = call(self.token, "GET", "/me", quiet=True)["id"]
         self.album = call(self.token, "POST", "/albums", {"title": "x"}, 201, quiet=True)["id"]
 
@@ -45,6 +45,12 @@ class Member:
         else:
             assert status in [200, 404], (path, status, reply)
 
+    def delete(self, photo, others):
+        """Nobody else can take a photo from its holder, so the answer is certain."""
+        is_refused = others == "withdraw" and photo not in self.own_uploads
+        reply = self.send("DELETE", f"/photos/{photo}?others={others}", None, [409 if is_refused else 200])
+        self.tally.update(reply or {})
+
     def step(self):
         pick = self.random
         saved = self.send("GET", "/saved", None, [200])["items"]
@@ -56,6 +62,7 @@ class Member:
             body = {"title": "x", "bytes": pick.randint(1, 5)}
             if reply := self.send("POST", "/photos", body, [201, 409]):
                 self.uploads.append(reply["id"])
+                self.own_uploads.add(reply["id"])
         elif kind < 22:
             self.save(photo, pick.random() < 0.5)
         elif kind < 25:
@@ -69,8 +76,7 @@ class Member:
             self.tally.update(self.send("DELETE", f"/me?others={others}", None, [200]))
             self.join()
         elif held:
-            # Nobody else can take a photo from its holder, so this has to work.
-            self.tally.update(self.send("DELETE", f"/photos/{pick.choice(held)}?others={others}", None, [200]))
+            self.delete(pick.choice(held), others)
 
     def play(self):
         for _ in range(STEPS):
