@@ -6,6 +6,10 @@ either withdraw it from everyone or let its savers keep it. It then passes to th
 saver with room. If there's none, it's at risk for 30 days, and then goes. Only records are kept,
 and no image data. NOTES.md has the finer rules.
 
+Only its uploader can withdraw a photo. Someone who has inherited one can only pass it on, and that's
+what happens to it even if they close their account with `withdraw`. **An uploader who has let others
+keep a photo can't take that back, so from then on nobody can withdraw it.**
+
 ## Running it
 Set `DATABASE_URL` to an empty database on Postgres 14 or later. `HOST` and `PORT` default to
 127.0.0.1 and 8080. Several copies may share the database.
@@ -46,7 +50,7 @@ Once it's listening, this has Ann leave, and her photo pass to Bo:
 | A member sends | With | To |
 |-|-|-|
 | `GET /me` | | See their allowance and usage |
-| `DELETE /me` | `?others=keep` or `withdraw` | Close their account |
+| `DELETE /me` | `?others=keep` or `withdraw` | Close their account. What they inherited is passed on either way |
 | `POST /photos` | `title`, `bytes` | Share a photo, which is charged to them |
 | `GET /photos`, `GET /photos/:id` | Optional `?uploader_id=` on the list | Browse the catalog |
 | `DELETE /photos/:id` | `?others=keep` or `withdraw` | Give up a photo that they hold. Withdrawing one that they inherited gets 409 `not_the_uploader` |

@@ -9,7 +9,7 @@ import server/row
 import server/row_ids { Id }
 import server/verbs { Verbs }
 import ./access { Accounts, Member }
-import ./custody { Choice, Outcome }
+import ./custody { Choice, Held, Outcome }
 import ./units { ByteCount, Name, Paging }
 
 pub fn add_routes(edit router: http.Router<Text>) {
@@ -70,9 +70,9 @@ fn show_own_account(member: Member, edit tx: Tx) -> Account {
   row.required(tx.one<Account>("select * from {member.account()}"))
 }
 
-// The choice applies to all the photos that the member holds, and the oldest find holders first.
+// The choice applies to the member's own uploads. The oldest photos find holders first.
 fn close_account(member: Member, edit tx: Tx, choice: Choice) -> Outcome {
-  held = tx.all<Int>("select id from {member.held_photos()} order by id")
+  held = tx.all<Held>("select * from {custody.held_by(member)} held order by id")
   outcome = custody.give_up(edit tx, member, held, choice.others)
 
   still_saved = tx.all<Int>("select photo_id from {member.saves()}")

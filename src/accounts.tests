@@ -56,7 +56,7 @@ test "closing an account shares out its photos, oldest first, within each saver'
   })
 }
 
-test "closing an account can withdraw what it holds, but not what it only saved" {
+test "closing an account can withdraw what it uploaded, but not what it only saved" {
   with_server(() => {
     (ann, bo) = (join("ann"), join("bo"))
     (hers, his, in_grace) = (ann.upload(1), bo.upload(2), bo.upload(4))

@@ -24,8 +24,38 @@ pub data Choice is http.Query { others: Others }
 // How many of the photos that were given up met each end.
 pub data Outcome is Json { handed_over: Int, in_grace: Int, removed: Int }
 
-// The member has to hold each of the photos. Those that are listed first get holders first.
-pub fn give_up(edit tx: Tx, member: Member, photo_ids: [Int], others: Others) -> Outcome {
+pub data Held is Row { id: Int, is_inherited: Bool }
+
+pub fn held_by(member: Member) -> sql.Rows<Held> {
+  "select id, ({member.has_inherited()}) as is_inherited from {member.held_photos()}"
+}
+
+// The member has to hold each of the photos. Those that are listed first get holders first. One
+// that they inherited is passed on whatever they choose, since its uploader let others keep it.
+pub fn give_up(edit tx: Tx, member: Member, photos: [Held], others: Others) -> Outcome {
+  var withdrawn = List<Int>(), offered = List<Int>()
+  for photo in photos {
+    if others is :withdraw and not photo.is_inherited {
+      withdrawn.push(photo.id)
+    } else {
+      offered.push(photo.id)
+    }
+  }
+
+  _ = release(edit tx, member, withdrawn, :withdraw)
+  unsaved = release(edit tx, member, offered, :keep)
+  handed_over = find_holders(edit tx, offered)
+  Outcome {
+    handed_over,
+    in_grace: offered.size - unsaved - handed_over,
+    removed: withdrawn.size + unsaved,
+  }
+}
+
+// Leaves the photos with no holder. Returns how many went at once, as nobody else had saved them.
+fn release(edit tx: Tx, member: Member, photo_ids: [Int], others: Others) -> Int {
+  if photo_ids.is_empty() { return 0 }
+
   held = member.held_photos()
   tx.must_change("""
     update {member.account()} set used_bytes = used_bytes - (
@@ -41,13 +71,7 @@ pub fn give_up(edit tx: Tx, member: Member, photo_ids: [Int], others: Others) ->
       grace_ends_at = case when {others is :keep} then now() + {grace_period} else 'epoch' end
     where id = any({photo_ids}) and holder_id = {member.id}
     """)
-  removed = drop_saves(edit tx, member, photo_ids)
-  if others is :withdraw {
-    return Outcome { handed_over: 0, in_grace: 0, removed: photo_ids.size }
-  }
-
-  handed_over = find_holders(edit tx, photo_ids)
-  Outcome { handed_over, in_grace: photo_ids.size - removed - handed_over, removed }
+  drop_saves(edit tx, member, photo_ids)
 }
 
 // Takes the photos out of the member's saves and albums. One that nobody has saved then goes at

@@ -1,7 +1,7 @@
 // What someone who has inherited a photo can do with it, and what's left to its uploader.
 import keys { KeyChecks, Keys }
-import server/scenarios { Reply }
-import ./scene { join, test_keys, with_server }
+import server/scenarios { Reply, day, move_clock }
+import ./scene { column, join, test_keys, with_server }
 
 with scenarios
 with Keys, KeyChecks = test_keys()
@@ -36,6 +36,61 @@ test "each heir in turn can pass a photo on, but can't withdraw it" {
     expect while_alone.body == while_shared.body
     expect cy.delete(harbor, "keep").body == `{"handed_over":0,"in_grace":0,"removed":1}`
     expect cy.used() == 0
+  })
+}
+
+test "closing with withdraw takes down the member's own uploads, and passes on the rest" {
+  with_server(() => {
+    (ann, bo, cy) = (join("ann"), join("bo"), join("cy", 40))
+    (a, b, c, d) = (bo.upload(20), ann.upload(30), ann.upload(30), ann.upload(5))
+    for photo in [b, c, d] { bo.save(photo, willing: true) }
+    for photo in [a, b, c] { cy.save(photo, willing: true) }
+    album = cy.add_album([a, b, c])
+    expect ann.close("keep").int_at("handed_over") == 3 and bo.used() == 85
+
+    expect bo.close("withdraw").body == `{"handed_over":1,"in_grace":1,"removed":2}`
+    expect bo.client.get("/me").status() == 401
+    expect cy.used() == 30 and cy.standing(b) == ("charged_to_you", true)
+    at_risk = cy.client.get("/saved/at-risk")
+    expect column(at_risk, "items", "id") == [c] and column(at_risk, "items", "bytes_short") == [20]
+    expect cy.album(album) == ([b, c], b)
+  })
+}
+
+test "an heir's photos are passed on oldest first, and not in the order that they came" {
+  with_server(() => {
+    (ann, bo, cy) = (join("ann"), join("bo"), join("cy", 5))
+    (older, newer, unsaved) = (ann.upload(5), ann.upload(5), bo.upload(5))
+    for photo in [newer, older] {
+      for saver in [bo, cy] { saver.save(photo, willing: true) }
+      _ = ann.delete(photo, "keep")
+    }
+
+    expect bo.close("withdraw").body == `{"handed_over":1,"in_grace":1,"removed":1}`
+    expect [older, newer, unsaved].map(photo => cy.status_of(photo))
+      == ["charged_to_you", "at_risk", "gone"]
+  })
+}
+
+test "a rescued photo can't be withdrawn, and gets a new grace period if its heir leaves" {
+  with_server(() => {
+    (ann, bo, cy) = (join("ann"), join("bo"), join("cy"))
+    pier = ann.upload(10)
+    for saver in [bo, cy] { saver.save(pier, willing: false) }
+    expect ann.delete(pier, "keep").int_at("in_grace") == 1
+    for saver in [bo, cy] { expect saver.standing(pier) == ("at_risk", false) }
+
+    move_clock(day * 10)
+    rescue = bo.try_save(pier, willing: true)
+    expect rescue.text_at("status") == "charged_to_you" and rescue.json_at("inherited") == "true"
+    expect_not_the_uploader(bo.delete(pier, "withdraw"))
+    expect bo.close("withdraw").body == `{"handed_over":0,"in_grace":1,"removed":0}`
+    expect cy.client.get("/saved/{pier}").is_time_near("grace_ends_at", day * 30)
+
+    move_clock(day * 30 - 1m)
+    expect cy.status_of(pier) == "at_risk"
+    move_clock(1m)
+    expect cy.status_of(pier) == "gone"
   })
 }
 

@@ -216,7 +216,9 @@ fn change_album(edit model: Model, people: [Person], stray_id: Int, edit rng: ra
 // Someone new takes the leaver's place.
 fn close(edit model: Model, who: Int, edit person: Person, others_keep: Bool) {
   held = model.photos.filter(photo => photo.holder == some(who)).map(photo => photo.id)
-  for id in held { model.give_up(who, id, others_keep) }
+  inherited =
+    model.photos.filter(photo => photo.is_inherited_by(who, person)).map(photo => photo.id)
+  for id in held { model.give_up(who, id, others_keep or inherited.has(id)) }
   for edit photo in model.photos { photo.savers.retain(saver => saver.who != who) }
   model.albums.retain(album => album.owner != who)
   check_outcome(edit model, held, person.close(if others_keep { "keep" } else { "withdraw" }))

@@ -9,7 +9,7 @@ import server/row_ids { Id }
 import server/verbs { Verbs }
 import ./access { Member, Photos }
 import ./accounts
-import ./custody { Choice, Outcome }
+import ./custody { Choice, Held, Outcome }
 import ./saved
 import ./units { Name, Paging, PhotoSize }
 
@@ -53,17 +53,15 @@ fn upload(member: Member, edit tx: Tx, new: NewPhoto) -> Created<Photo> {
 
 // Only its holder deletes a photo. Anyone else gets 404.
 fn delete_photo(member: Member, edit tx: Tx, id: Int, choice: Choice) -> Outcome {
-  is_inherited = error.found(
-    tx.one<Bool>("select {member.has_inherited()} from {member.held_photos()} where id = {id}")
-  )
-  if is_inherited and choice.others is :withdraw {
+  photo = error.found(tx.find<Held>(custody.held_by(member), id))
+  if photo.is_inherited and choice.others is :withdraw {
     fail error.conflict(
       "only its uploader can withdraw a photo, so use others=keep to pass it on",
       code: "not_the_uploader",
     )
   }
 
-  outcome = custody.give_up(edit tx, member, [id], choice.others)
+  outcome = custody.give_up(edit tx, member, [photo], choice.others)
   custody.rescue_for(edit tx, member.id)
   outcome
 }

@@ -72,7 +72,14 @@ def close_under_load(ann, heirs):
     assert sql("select count(*) from photo where holder_id = 2 + (id - 2) / 3000") == "15000"
     assert call(heirs[0], "GET", "/saved/at-risk")["items"][0]["id"] == 15_002
     assert call(ADMIN, "PUT", "/accounts/2/allowance", {"allowance_bytes": 10**15})["used_bytes"] == 7999
-    assert call(heirs[0], "DELETE", "/me?others=withdraw")["removed"] == 7999
+
+
+def close_as_heir(heir):
+    """The heir fills their quota with an upload, and the other heirs have no room for the rest."""
+    call(heir, "POST", "/photos", {"title": "x", "bytes": 1}, 201)
+    assert call(heir, "DELETE", "/photos/2?others=withdraw", status=409)["code"] == "not_the_uploader"
+    outcome = call(heir, "DELETE", "/me?others=withdraw")
+    assert outcome == {"handed_over": 0, "in_grace": 7999, "removed": 1}, outcome
 
 
 with running_server():
@@ -81,3 +88,4 @@ with running_server():
     check_quotas(ann)
     use_each_route(ann)
     close_under_load(ann, heirs)
+    close_as_heir(heirs[0])
