@@ -93,6 +93,8 @@ photos from that position on are to move up. The SQL that reads and moves them i
   this relies on both being serializable, as the server's are.
 - While a photo in grace has savers, it isn't removed before its deadline, its deadline isn't
   brought forward, and it isn't rescued afterward.
+- While an inherited photo has savers, it isn't withdrawn or removed. It can only pass to another
+  holder or go into grace, and nobody is made a photo's uploader after its upload.
 - An album has only photos that its owner has saved, and any chosen cover is one of them.
 
 **Only tested:** that a photo which others may keep is offered to them and not just removed, that

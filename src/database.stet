@@ -198,5 +198,21 @@ pub Migrations is db.Schema {
           execute function refuse_if_saved()
         """,
     ),
+    // A photo that has a holder and no uploader is inherited. While it has savers, it can only pass
+    // to another holder or go into grace, and no heir can be made its uploader to get around that.
+    db.step(
+      "heir_only_passes_on",
+      """
+        create trigger not_withdrawn_by_heir before update on photo for each row
+          when (old.holder_id is not null and old.uploader_id is null and new.grace_ends_at <= now())
+          execute function refuse_if_saved();
+        create trigger not_removed_by_heir before delete on photo for each row
+          when (old.holder_id is not null and old.uploader_id is null)
+          execute function refuse_if_saved();
+        create trigger no_new_uploader before update on photo for each row
+          when (new.uploader_id is not null and new.uploader_id is distinct from old.uploader_id)
+          execute function refuse_if_saved()
+        """,
+    ),
   ]
 }

@@ -113,6 +113,40 @@ test "the database refuses to remove a photo early, or to rescue it late" {
   })
 }
 
+test "the database refuses to withdraw or remove an inherited photo, or to give it a new uploader" {
+  with_server(() => {
+    (ann, bo, cy) = (join("ann"), join("bo"), join("cy"))
+    (inherited, own) = (ann.upload(5), bo.upload(5))
+    bo.save(inherited, willing: true)
+    for photo in [inherited, own] { cy.save(photo, willing: false) }
+    _ = ann.delete(inherited, "keep")
+
+    expect_refused("not_withdrawn_by_heir", withdraw(inherited))
+    expect_refused("not_removed_by_heir", "delete from photo where id = {inherited}")
+    expect_refused("no_new_uploader", "update photo set uploader_id = holder_id")
+
+    // A handover that makes the heir the uploader.
+    cy.save(own, willing: true)
+    expect_refused(
+      "no_new_uploader",
+      "update photo set holder_id = {cy.id}, uploader_id = {cy.id} where id = {own}",
+    )
+
+    commit(withdraw(own))
+    expect cy.status_of(own) == "gone" and cy.status_of(inherited) == "charged_to_another"
+  })
+}
+
+// Ends the photo's time, and lifts the charge.
+fn withdraw(photo: Int) -> sql.Statement {
+  """
+    with freed as (
+      update account set used_bytes = used_bytes - bytes
+      from photo where photo.id = {photo} and account.id = holder_id)
+    update photo set holder_id = null, uploader_id = null, grace_ends_at = now() where id = {photo}
+    """
+}
+
 test "the database refuses a write that would break a rule about albums" {
   with_server(() => {
     (ann, bo) = (join("ann"), join("bo"))

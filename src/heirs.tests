@@ -1,7 +1,11 @@
 // What someone who has inherited a photo can do with it, and what's left to its uploader.
 import keys { KeyChecks, Keys }
+import sql
 import server/scenarios { Reply, day, move_clock }
-import ./scene { column, join, test_keys, with_server }
+import server/test_db
+import ./database
+import ./main
+import ./scene { Person, column, join, operator, test_keys, with_server, with_token }
 
 with scenarios
 with Keys, KeyChecks = test_keys()
@@ -116,5 +120,29 @@ test "an uploader can't get back a photo that they have let others keep" {
     expect ann.try_save(photo, willing: true).status() == 404
     expect ann.delete(photo, "withdraw").status() == 404
     expect bo.status_of(photo) == "at_risk"
+  })
+}
+
+// The rows that the server used to leave once Ann's Harbor had passed to Bo, with Cy next in line.
+// Bo has an upload of his own too.
+const inherited_long_ago: Sql = """
+  do $$ begin
+  insert into account (name, allowance_bytes, used_bytes)
+    values ('ann', 100, 0), ('bo', 100, 31), ('cy', 100, 0);
+  insert into photo (title, bytes, uploader_id, holder_id)
+    values ('Harbor', 30, null, 2), ('Own', 1, 2, 2);
+  insert into save (member_id, photo_id, willing) values (2, 1, true), (3, 1, true), (2, 2, true);
+  end $$
+  """
+
+test "a photo that was inherited before heirs were limited can't be withdrawn either" {
+  old_steps = database.Migrations.steps[..12]  // Those before heir_only_passes_on.
+  test_db.run(main.main, old_steps, inserts: [inherited_long_ago], () => {
+    token = operator().post("/accounts/2/token", "").text_at("token")
+    (bo, harbor, own) = (Person { id: 2, client: with_token("bo", token) }, 1, 2)
+    expect bo.standing(harbor) == ("charged_to_you", true)
+    expect_not_the_uploader(bo.delete(harbor, "withdraw"))
+    expect bo.standing(own) == ("charged_to_you", false)
+    expect bo.delete(own, "withdraw").int_at("removed") == 1
   })
 }

@@ -15,6 +15,9 @@
 // - A photo passes to someone who isn't willing to hold it. The rule holder_is_willing refuses it.
 // - A photo that has savers goes before its grace period ends, or comes back afterward. The rules
 //   not_removed_early, grace_not_shortened and not_rescued_late refuse it.
+// - Someone withdraws a photo that they didn't upload. custody.give_up passes on any that's
+//   inherited, and the rules not_withdrawn_by_heir, not_removed_by_heir and no_new_uploader refuse
+//   it.
 // - An album shows a photo that has gone, or has one as its cover. access.stet hides it until a job
 //   removes it, and foreign keys then remove its entry.
 // - Withdrawing or rescuing a popular photo fails, or holds everyone up. Neither touches the other
