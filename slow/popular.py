@@ -76,7 +76,15 @@ def rescue_one_at_a_time(fan):
         assert raised["used_bytes"] == PHOTOS - 5
 
 
+def leave_as_heir(fan):
+    """The fan has inherited all that they hold, so each photo is offered to the other fans."""
+    with while_others_upload():
+        outcome = call(fan, "DELETE", "/me?others=withdraw")
+        assert outcome == {"handed_over": 0, "in_grace": PHOTOS - 5, "removed": 0}, outcome
+
+
 with running_server():
     fans = [join("fan", 0) for _ in range(FANS)]
     withdraw_everything(fans[0])
     rescue_one_at_a_time(fans[0])
+    leave_as_heir(fans[0])

@@ -30,6 +30,27 @@ test "whatever fails, an account is closed and its photos passed on together or 
   })
 }
 
+test "whatever fails, a leaver's uploads are withdrawn and the rest passed on together or not at all" {
+  set_time_limit(5m)
+  with_server(() => {
+    (ann, bo, cy) = (join("ann"), join("bo"), join("cy"))
+    (own, inherited) = (bo.upload(1), ann.upload(2))
+    bo.save(inherited, willing: true)
+    for photo in [own, inherited] { cy.save(photo, willing: true) }
+    _ = ann.delete(inherited, "keep")
+
+    reply = simulate(() => bo.close("withdraw"))
+    statuses = [own, inherited].map(photo => cy.status_of(photo))
+    if bo.client.get("/me").status() == 401 {
+      expect statuses == ["gone", "charged_to_you"] and cy.used() == 2
+    } else {
+      expect reply.end is not :status(200)
+      expect statuses == ["charged_to_another", "charged_to_another"]
+      expect bo.used() == 3 and cy.used() == 0
+    }
+  })
+}
+
 // The access test works out what an id is by its value, so no two kinds of row may share one.
 const distinct_ids: Sql = "select setval('photo_id_seq', 100000), setval('album_id_seq', 200000)"
 
@@ -72,15 +93,17 @@ test "each route keeps members apart" {
 }
 
 // The member is one step from rescuing each of two photos: they're out of room for one, and aren't
-// willing to hold the other. The operator is listed too, so that the search changes allowances.
+// willing to hold the other. They have inherited a third. The operator is listed too, so that the
+// search changes allowances.
 fn set_up_near_rescue(name: Str) -> Customer {
-  (member, friend) = (join(name, 4), join("{name}'s friend"))
+  (member, friend) = (join(name, 5), join("{name}'s friend"))
   (own, large, small) = (member.upload(3), friend.upload(2), friend.upload(1))
-  member.save(large, willing: true)
+  inherited = friend.upload(1)
+  for photo in [large, inherited] { member.save(photo, willing: true) }
   member.save(small, willing: false)
   _ = member.set_cover(member.add_album([own, large, small]), large)
-  for photo in [large, small] { _ = friend.delete(photo, "keep") }
-  _ = member.set_allowance(4)
+  for photo in [inherited, large, small] { _ = friend.delete(photo, "keep") }
+  _ = member.set_allowance(5)
   Customer { people: [member.client, friend.client, operator()] }
 }
 

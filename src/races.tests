@@ -88,14 +88,45 @@ test "a photo isn't left at risk if its saver gains room just as its holder leav
 
 test "a photo reaches the saver who stays if its holder and first saver leave at once" {
   set_time_limit(5m)
+  his_choice = each("keep", "withdraw")
   try_each_start(start => {
     (ann, bo, cy) = (join("ann"), join("bo"), join("cy"))
     photo = ann.upload(5)
     for saver in [bo, cy] { saver.save(photo, willing: true) }
 
-    (hers, his) = race(start, () => ann.close("keep"), () => bo.close("keep"))
+    (hers, his) = race(start, () => ann.close("keep"), () => bo.close(his_choice))
     expect (hers.status(), his.status()) == (200, 200) and cy.used() == 5
     his.int_at("handed_over") == 1
+  })
+}
+
+test "a saver can't withdraw a photo just as it passes to them" {
+  set_time_limit(5m)
+  try_each_start(start => {
+    (ann, bo, cy) = (join("ann"), join("bo"), join("cy"))
+    photo = ann.upload(5)
+    for saver in [bo, cy] { saver.save(photo, willing: true) }
+
+    (hers, his) = race(start, () => ann.delete(photo, "keep"), () => bo.delete(photo, "withdraw"))
+    expect (hers.int_at("handed_over"), his.status()) is (1, 404 | 409)
+    expect bo.used() == 5 and cy.status_of(photo) == "charged_to_another"
+    his.status() == 409
+  })
+}
+
+test "a saver who gains room just as an heir leaves with withdraw gets only what was inherited" {
+  set_time_limit(5m)
+  try_each_start(start => {
+    (ann, bo, cy) = (join("ann"), join("bo"), join("cy", 0))
+    (own, inherited) = (bo.upload(5), ann.upload(5))
+    bo.save(inherited, willing: true)
+    for photo in [own, inherited] { cy.save(photo, willing: true) }
+    _ = ann.delete(inherited, "keep")
+
+    (closed, raised) = race(start, () => bo.close("withdraw"), () => cy.set_allowance(5))
+    expect (closed.int_at("removed"), raised.status()) == (1, 200)
+    expect cy.status_of(inherited) == "charged_to_you" and cy.status_of(own) == "gone"
+    closed.int_at("in_grace") == 1
   })
 }
 
