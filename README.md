@@ -97,10 +97,11 @@ photos from that position on are to move up. The SQL that reads and moves them i
   holder or go into grace, and nobody is made a photo's uploader after its upload.
 - An album has only photos that its owner has saved, and any chosen cover is one of them.
 
-**Only tested:** that a photo which others may keep is offered to them and not just removed, that
-the grace period lasts 30 days, that a photo which is withdrawn or out of time is hidden at once and
-then removed, which photo is rescued first, album order, the stand-in cover, what replies and lists
-say, and who may see or change what. The tests:
+**Only tested:** that a photo which its uploader lets others keep is offered to them and not just
+removed, that it never comes back to its uploader, that the grace period lasts 30 days, that a photo
+which is withdrawn or out of time is hidden at once and then removed, which photo is rescued first,
+album order, the stand-in cover, what replies and lists say, and who may see or change what. The
+tests:
 - compare the server with a plain model, page by page, and its batches with a plain loop;
 - race its callers against each other and against the end of a grace period. Each race gets dozens
   of staggered starts, and most get 15 to 20 simulated orders too. That isn't every order;
@@ -114,7 +115,8 @@ say, and who may see or change what. The tests:
 
 Closing an account is all or nothing, and other writes may have to wait up to 15 s for it.
 Withdrawing 20,000 photos took 2 s. Passing them on took 4 to 6 s when each had 5 other savers, 7 to
-10 s with 100, and 27 s with 450. One that needs over 15 s can fail with 503 on a busy server, and
-then changes nothing. Deleting some of the photos first makes it shorter. A close or a large rescue
-that follows another may wait a minute for its turn. slow/popular.py, which the gate doesn't run,
-tries these with 100 savers.
+10 s with 100, and 27 s with 450. Inherited photos are passed on even with `withdraw`, so they take
+that long too. A close that needs over 15 s can fail with 503 on a busy server, and then changes
+nothing. Deleting some of the photos first makes it shorter. A close or a large rescue that follows
+another may wait a minute for its turn. slow/popular.py, which the gate doesn't run, tries these
+with 100 savers.
