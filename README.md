@@ -1,14 +1,14 @@
 # Who Keeps the Photo
 
 A photo catalog, served over HTTP and kept in Postgres. A photo can be in many people's albums, but
-counts against one person's allowance. When that holder deletes it or closes their account, they
-either withdraw it from everyone or let its savers keep it. It then passes to the earliest willing
-saver with room. If there's none, it's at risk for 30 days, and then goes. Only records are kept,
-and no image data. NOTES.md has the finer rules.
+counts against one person's allowance. When that holder deletes it or closes their account, they can
+let its savers keep it. It then passes to the earliest willing saver with room. If there's none,
+it's at risk for 30 days, and then goes. Only records are kept, and no image data. NOTES.md has the
+finer rules.
 
-Only its uploader can withdraw a photo. Someone who has inherited one can only pass it on, and that's
-what happens to it even if they close their account with `withdraw`. **An uploader who has let others
-keep a photo can't take that back, so from then on nobody can withdraw it.**
+Its uploader, and nobody else, can instead withdraw it from everyone. Someone who has inherited a
+photo can only pass it on, even if they close their account with `withdraw`. **An uploader who has
+let others keep a photo can't take that back, so from then on nobody can withdraw it.**
 
 ## Running it
 Set `DATABASE_URL` to an empty database on Postgres 14 or later. `HOST` and `PORT` default to
@@ -104,7 +104,7 @@ album order, the stand-in cover, what replies and lists say, and who may see or 
 tests:
 - compare the server with a plain model, page by page, and its batches with a plain loop;
 - race its callers against each other and against the end of a grace period. Each race gets dozens
-  of staggered starts, and most get 15 to 20 simulated orders too. That isn't every order;
+  of staggered starts, and most get 14 to 20 simulated orders too. That isn't every order;
 - send every route generated requests, and other members' ids, and check that no reply depends on
   another member's saves or albums. A new album's id does tell how many have been made in all, and
   a holder who gives up a photo learns whether anyone kept it;

@@ -1,4 +1,4 @@
-// Requests that touch the same rows at the same time. The simulator only has time for 15 to 20
+// Requests that touch the same rows at the same time. The simulator only has time for 14 to 20
 // orders of each race, so each is also run with one request starting at every point in the other.
 import keys { KeyChecks, Keys }
 import tasks
