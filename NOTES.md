@@ -15,20 +15,35 @@ None.
 8. Only its uploader can withdraw a photo from everyone.
 9. Once its uploader has let others keep a photo, no later holder can make its savers lose it while
    one of them is willing and has room, or before its grace period ends.
+10. No handover or rescue leaves its recipient holding more inherited bytes than their limit.
+11. Changing a limit never puts a photo at risk, and never changes anyone's albums or which photos
+    they have saved.
 
 ## Other rules
+- A saver has room for a photo if it fits both their allowance and any inherit limit, after what
+  they've already been given. An exact fit is room. One who's passed over keeps their place in line.
+- An account starts with no inherit limit. Every inherited photo counts toward one, even if it came
+  before the limit did. The member's own uploads never count, and the limit never refuses one.
+- A limit below what the member has inherited is set anyway, and that request passes photos on until
+  they're within it: first those that they're unwilling to hold, and in each group the newest upload
+  first. Each goes to the earliest other saver who is willing and has room, or else stays.
+- The member keeps such a photo saved, with its `willing`, its place in line, its album positions
+  and covers. A later handover or rescue can bring it back, but raising the limit can't.
+- A member who is left over their limit inherits nothing, and nothing more is passed on until they
+  set a limit again, even the same one. `bytes_over_limit` includes what they're already over by.
 - Every member can browse and save a photo until its uploader deletes it or leaves. After that only
   those who had already saved it can see it, and a saver who drops it can't get it back.
 - A saver's place in line is when they saved the photo. Changing `willing` keeps that place, and
   dropping the photo loses it.
-- `willing` only matters for future handovers. To stop holding a photo, its holder deletes it.
+- Becoming unwilling doesn't move a photo. To stop holding one, its holder deletes it, or if it's
+  inherited sets a lower limit.
 - A photo is inherited when it's charged to someone other than its uploader, by a handover or a
   rescue, however long ago and however many holders it has had. One in grace is nobody's.
 - An heir's request to withdraw a photo is refused and changes nothing. The reply is the same
   whether or not anyone else has saved the photo.
 - Closing an account with `withdraw` withdraws its own uploads, which take none of a saver's room,
   and passes on what it inherited just as `keep` does. The reply counts each photo once.
-- A holder who lets others keep a photo loses it from their own saves and albums.
+- A holder who deletes a photo and lets others keep it loses it from their own saves and albums.
 - A photo that nobody else has saved goes at once, as does one in grace whose last saver drops it.
 - A withdrawn photo is out of everyone's sight at once. Its record leaves the database afterward,
   within a second or so, or longer if thousands go together.
@@ -37,8 +52,9 @@ None.
 - The grace period is 30 days, and is for photos that found no holder. Once a photo has a new one,
   its other savers keep it with no deadline. "At risk" means in that period.
 - A photo in grace is handed over as soon as a saver is willing and has room, as after they delete a
-  photo or their allowance is raised. Those closest to their deadline go first. So a member who
-  frees room for an upload should first stop being willing to hold the photos at risk.
+  photo, their allowance is raised, or their limit is raised, removed or has passed photos on. Those
+  closest to their deadline go first. So a member who frees room for an upload should first set a
+  limit, or stop being willing to hold the photos at risk.
 - A rescue that's under way as the grace period ends may succeed or not. One that begins later can't.
 - A photo that's rescued and later given up again gets a new 30 days.
 - An album with no chosen cover, or whose cover has gone, shows its first photo. An empty one has none.
@@ -46,6 +62,7 @@ None.
   If that has gone by the time of the reply, even the first one, the reply is 409 `already_done`.
 - An allowance can't be cut below what the account uses.
 - A member may have 20,000 saved photos, counting those they hold, and 500 albums of 1,000 photos.
-  A name or a title has 1 to 200 characters, and a size or an allowance is at most 10^15 bytes.
+  A name or a title has 1 to 200 characters, and a size, an allowance or an inherit limit is at most
+  10^15 bytes. A limit may exceed the allowance.
 - The number of albums in the service isn't a secret, and a new album's id tells it.
 - The operator manages accounts, but has none, and can't browse photos or albums.
