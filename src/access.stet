@@ -57,6 +57,7 @@ pub type Accounts {}
 Accounts is tables.OfMember {
   name = "account"
   member_column = "id"
+  fixed = ["inherited_bytes"]  // The database keeps it.
 }
 
 pub Accounts is row_ids.Table {

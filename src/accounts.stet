@@ -25,7 +25,13 @@ pub fn add_routes(edit router: http.Router<Text>) {
   })
 }
 
-data Account is Json, Row { id: Id<Accounts>, name: Text, allowance_bytes: Int, used_bytes: Int }
+data Account is Json, Row {
+  id: Id<Accounts>,
+  name: Text,
+  allowance_bytes: Int,
+  used_bytes: Int,
+  inherited_bytes: Int,  // The part of `used_bytes` that others uploaded.
+}
 
 fn list_accounts(operator: Staff<Text>, edit tx: Tx, paging: Paging) -> Page<Account> {
   tx.page<Account>(access.accounts_for_operator(operator), "id", paging.page())

@@ -147,6 +147,29 @@ fn withdraw(photo: Int) -> sql.Statement {
     """
 }
 
+test "the database counts what an account has inherited, whatever writes the photos" {
+  with_server(() => {
+    (ann, bo, cy) = (join("ann"), join("bo"), join("cy"))
+    photo = ann.upload(5)
+    for saver in [bo, cy] { saver.save(photo, willing: true) }
+    commit(pass_to(bo.id, photo))
+    commit(pass_to(cy.id, photo))
+    commit("update photo set title = 'renamed'")
+    expect [ann, bo, cy].map(person => person.inherited()) == [0, 0, 5]
+
+    commit("""
+      do $$ begin
+      insert into photo (title, bytes, holder_id) values ('imported', 2, 3);
+      insert into save (member_id, photo_id, willing) values (3, 2, true);
+      delete from save where photo_id = 1;
+      delete from photo where id = 1;
+      update account set used_bytes = 2 where id = 3;
+      end $$
+      """)
+    expect cy.inherited() == 2
+  })
+}
+
 test "the database refuses a write that would break a rule about albums" {
   with_server(() => {
     (ann, bo) = (join("ann"), join("bo"))

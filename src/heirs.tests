@@ -123,6 +123,21 @@ test "an uploader can't get back a photo that they have let others keep" {
   })
 }
 
+test "an account shows how much of what it holds is inherited, to the operator too" {
+  with_server(() => {
+    (ann, bo, cy) = (join("ann"), join("bo", 50), join("cy"))
+    (own, handed_over, rescued) = (bo.upload(20), ann.upload(30), ann.upload(5))
+    for photo in [handed_over, rescued] { bo.save(photo, willing: true) }
+    cy.save(handed_over, willing: true)
+    _ = ann.close("keep")
+    expect bo.inherited() == 30 and bo.set_allowance(55).int_at("inherited_bytes") == 35
+
+    _ = bo.delete(own, "keep")
+    _ = bo.delete(handed_over, "keep")
+    expect column(operator().get("/accounts"), "items", "inherited_bytes") == [5, 30]
+  })
+}
+
 // The rows that the server used to leave once Ann's Harbor had passed to Bo, with Cy next in line.
 // Bo has an upload of his own too.
 const inherited_long_ago: Sql = """
@@ -144,5 +159,12 @@ test "a photo that was inherited before heirs were limited can't be withdrawn ei
     expect_not_the_uploader(bo.delete(harbor, "withdraw"))
     expect bo.standing(own) == ("charged_to_you", false)
     expect bo.delete(own, "withdraw").int_at("removed") == 1
+  })
+}
+
+test "a photo that was inherited before the total was kept counts toward it" {
+  old_steps = database.Migrations.steps[..13]  // Those before add_inherited_bytes.
+  test_db.run(main.main, old_steps, inserts: [inherited_long_ago], () => {
+    expect column(operator().get("/accounts"), "items", "inherited_bytes") == [0, 30, 0]
   })
 }

@@ -49,6 +49,10 @@ fn Model.used(self, who: Int) -> Int {
   @photos.filter(photo => photo.holder == some(who)).sum(photo => photo.bytes)
 }
 
+fn Model.inherited(self, who: Int) -> Int {
+  @photos.filter(photo => photo.holder == some(who) and not photo.is_shared).sum(each => each.bytes)
+}
+
 fn Model.room(self, who: Int) -> Int { @allowances[who] - @used(who) }
 
 fn Model.has_saved(self, who: Int, id: Int) -> Bool {
@@ -300,7 +304,9 @@ fn compare_saves(model: Model, who: Int, person: Person, limit: Int) {
 }
 
 fn compare_holdings(model: Model, who: Int, person: Person) {
-  expect person.used() == model.used(who)
+  account = person.client.get("/me")
+  expect account.int_at("used_bytes") == model.used(who)
+  expect account.int_at("inherited_bytes") == model.inherited(who)
   compare_saves(model, who, person, limit: 100)
   for album in model.albums.filter(album => album.owner == who) {
     expect person.album(album.id) == (album.photos, album.cover())

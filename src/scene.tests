@@ -65,6 +65,8 @@ pub fn Person.set_allowance(self, bytes: Int) -> Reply { set_allowance(@id, byte
 
 pub fn Person.used(self) -> Int { @client.get("/me").int_at("used_bytes") }
 
+pub fn Person.inherited(self) -> Int { @client.get("/me").int_at("inherited_bytes") }
+
 pub fn Person.try_upload(self, bytes: Int) -> Reply {
   body = json.object().put("title", "by {@client.name}").put("bytes", bytes).finish()
   @client.post("/photos", body)
