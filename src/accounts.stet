@@ -21,17 +21,22 @@ pub fn add_routes(edit router: http.Router<Text>) {
   router.query("GET /me", show_own_account)
   router.with(custody.handover_options, slow => {
     slow.change("PUT /accounts/:id/allowance", set_allowance)
+    slow.change("PUT /me/inherit-limit", set_inherit_limit)
+    slow.change("DELETE /me/inherit-limit", remove_inherit_limit)
     slow.change("DELETE /me", close_account)
   })
 }
 
-data Account is Json, Row {
+data Account is Row {
   id: Id<Accounts>,
   name: Text,
   allowance_bytes: Int,
   used_bytes: Int,
+  inherit_limit_bytes: Int?,
   inherited_bytes: Int,  // The part of `used_bytes` that others uploaded.
 }
+
+Account is Json { writes_null = true }
 
 fn list_accounts(operator: Staff<Text>, edit tx: Tx, paging: Paging) -> Page<Account> {
   tx.page<Account>(access.accounts_for_operator(operator), "id", paging.page())
@@ -74,6 +79,22 @@ pub fn room_of(edit tx: Tx, member: Member) -> Int {
 
 fn show_own_account(member: Member, edit tx: Tx) -> Account {
   row.required(tx.one<Account>("select * from {member.account()}"))
+}
+
+data NewLimit is Json { inherit_limit_bytes: ByteCount }
+
+fn set_inherit_limit(member: Member, edit tx: Tx, new: NewLimit) -> Account {
+  change_limit(edit tx, member, new.inherit_limit_bytes)
+}
+
+fn remove_inherit_limit(member: Member, edit tx: Tx) -> Account {
+  change_limit(edit tx, member, none)
+}
+
+fn change_limit(edit tx: Tx, member: Member, limit: Int?) -> Account {
+  tx.must_change("update {member.account()} set inherit_limit_bytes = {limit}")
+  custody.rescue_for(edit tx, member.id)
+  show_own_account(member, edit tx)
 }
 
 // The choice applies to the member's own uploads. The oldest photos find holders first.

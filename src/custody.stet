@@ -12,6 +12,9 @@ const grace_period = 24h * 30
 // How many photos are handed over with each round of statements.
 const batch_size = 100
 
+// How much more an account can take over. `least` skips the null of one that has no limit.
+const room: Sql = "least(allowance_bytes - used_bytes, inherit_limit_bytes - inherited_bytes)"
+
 // For a route that may hand over thousands of photos. Other writes only make way for that a fifth
 // of the time, so if one has just run, the next may have to wait a minute for its turn.
 pub const handover_options = http.Options { time_limit: 5m }
@@ -91,13 +94,11 @@ pub fn drop_saves(edit tx: Tx, member: Member, photo_ids: [Int]) -> Int {
 // no_photo_stranded makes sure.
 pub fn rescue_for(edit tx: Tx, account_id: Int) {
   offers = tx.all<OfferRow>("""
-    select photo.id as photo_id, bytes, account.id as account, save.id as place,
-      allowance_bytes - used_bytes as room
+    select photo.id as photo_id, bytes, account.id as account, save.id as place, {room} as room
     from {access.all_accounts()}
       join {access.all_saves()} on save.member_id = account.id
       join {access.all_photos()} on photo.id = save.photo_id
-    where account.id = {account_id} and willing and grace_ends_at > now()
-      and bytes <= allowance_bytes - used_bytes
+    where account.id = {account_id} and willing and grace_ends_at > now() and bytes <= {room}
     order by grace_ends_at, photo.id
     """)
   for batch in decide(offers).chunks(batch_size) { _ = save_handovers(edit tx, batch) }
@@ -129,9 +130,9 @@ fn load_offers(edit tx: Tx, photo_ids: [Int]) -> List<OfferRow> {
   tx.all<OfferRow>("""
     select photo.id as photo_id, photo.bytes, offer.account, offer.place, offer.room
     from {access.all_photos()}, lateral (
-      select account.id as account, save.id as place, allowance_bytes - used_bytes as room
+      select account.id as account, save.id as place, {room} as room
       from {access.all_saves()} join {access.all_accounts()} on account.id = save.member_id
-      where save.photo_id = photo.id and willing and allowance_bytes - used_bytes >= photo.bytes
+      where save.photo_id = photo.id and willing and {room} >= photo.bytes
       order by save.id limit {succession.shortlist_size(photo_ids.size)}) offer
     where photo.id = any({photo_ids}) and photo.holder_id is null
     order by array_position({photo_ids}::bigint[], photo.id)

@@ -264,5 +264,67 @@ pub Migrations is db.Schema {
         where account.id = held.holder_id
         """,
     ),
+    // Null is no limit. `least` skips a null, so the allowance alone then decides who has room.
+    db.step(
+      "add_inherit_limit",
+      """
+        alter table account add inherit_limit_bytes bigint;
+
+        create function room_to_inherit(saver account) returns bigint language sql immutable as $$
+          select greatest(0, least(
+            saver.allowance_bytes - saver.used_bytes,
+            saver.inherit_limit_bytes - saver.inherited_bytes))
+        $$;
+
+        create or replace function refuse_stranded() returns trigger language plpgsql as $$
+        declare
+          orphan photo;
+          is_stranded boolean;
+        begin
+          if tg_table_name = 'account' then
+            is_stranded = exists (
+              select from account join save on save.member_id = account.id
+                join photo on photo.id = save.photo_id
+              where account.id = new.id and willing and grace_ends_at > now()
+                and bytes <= room_to_inherit(account));
+          elsif tg_table_name = 'photo' then
+            -- Most have been handed over by now, so read the photo before any of its savers.
+            select * into orphan from photo where id = new.id;
+            if orphan.grace_ends_at > now() then
+              is_stranded = exists (
+                select from save join account on account.id = save.member_id
+                where photo_id = orphan.id and willing and orphan.bytes <= room_to_inherit(account));
+            end if;
+          else
+            select * into orphan from photo where id = new.photo_id;
+            if orphan.grace_ends_at > now() then
+              is_stranded = exists (
+                select from save join account on account.id = save.member_id
+                where save.id = new.id and willing and orphan.bytes <= room_to_inherit(account));
+            end if;
+          end if;
+
+          if is_stranded then
+            raise sqlstate '23R01' using constraint = tg_name;
+          end if;
+          return null;
+        end $$;
+
+        drop trigger no_photo_stranded on account;
+        create constraint trigger no_photo_stranded after update on account
+          deferrable initially deferred for each row
+          when (room_to_inherit(new) > room_to_inherit(old))
+          execute function refuse_stranded()
+        """,
+    ),
+    // It isn't a check constraint, since a member may set a limit below what they hold.
+    db_rules.on_update(
+      "within_inherit_limit",
+      "account",
+      """
+        new.inherited_bytes <= old.inherited_bytes
+          or new.inherit_limit_bytes is null or new.inherited_bytes <= new.inherit_limit_bytes
+        """,
+    ),
   ]
 }

@@ -69,6 +69,42 @@ test "the database refuses to leave a photo in grace that a saver could hold" {
   })
 }
 
+test "the database refuses to leave a photo in grace once it fits a saver's limit" {
+  with_server(() => {
+    (ann, bo) = (join("ann"), join("bo"))
+    (held, waiting) = (ann.upload(3), ann.upload(5))
+    for photo in [held, waiting] { bo.save(photo, willing: true) }
+    _ = bo.set_limit(5)
+    expect ann.close("keep").int_at("in_grace") == 1
+
+    rule = "no_photo_stranded"
+    expect_refused(rule, "update account set inherit_limit_bytes = 8")
+    expect_refused(rule, "update account set inherit_limit_bytes = null")
+
+    // He gives up what he inherited, and the room in his allowance doesn't grow.
+    expect_refused(rule, """
+      with cut as (update account set used_bytes = 0, allowance_bytes = 97),
+        dropped as (delete from save where photo_id = {held})
+      update photo set holder_id = null, grace_ends_at = now() + {day} where id = {held}
+      """)
+    commit("update account set inherit_limit_bytes = 7")
+  })
+}
+
+test "the database refuses a handover that takes a saver past their limit, or further past it" {
+  with_server(() => {
+    (ann, bo) = (join("ann"), join("bo"))
+    (large, exact, small) = (ann.upload(6), ann.upload(5), ann.upload(1))
+    for photo in [large, exact, small] { bo.save(photo, willing: true) }
+    _ = bo.set_limit(5)
+
+    expect_refused("within_inherit_limit", pass_to(bo.id, large))
+    commit(pass_to(bo.id, exact))
+    commit("update account set inherit_limit_bytes = 4 where id = {bo.id}")
+    expect_refused("within_inherit_limit", pass_to(bo.id, small))
+  })
+}
+
 test "the database refuses to pass a photo to a saver who isn't willing" {
   with_server(() => {
     (ann, bo, cy) = (join("ann"), join("bo"), join("cy"))

@@ -3,6 +3,8 @@
 //
 // What must never happen, and what stops it:
 // - Someone is charged for more than their allowance. The constraint within_allowance refuses it.
+// - A handover or a rescue takes someone past their inherit limit. The rule within_inherit_limit
+//   refuses it, going by a total that the database keeps itself.
 // - An account's usage isn't the sum of the photos it holds. The rule charges_add_up refuses it.
 // - A photo is neither charged to one account nor in its grace period, or is both. The constraint
 //   held_or_in_grace refuses it.

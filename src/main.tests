@@ -52,7 +52,11 @@ test "whatever fails, a leaver's uploads are withdrawn and the rest passed on to
 }
 
 // The access test works out what an id is by its value, so no two kinds of row may share one.
-const distinct_ids: Sql = "select setval('photo_id_seq', 100000), setval('album_id_seq', 200000)"
+// Nor may an id be a small number, or it can take a page's `limit=1` for account 1.
+const distinct_ids: Sql = """
+  select setval('photo_id_seq', 100000), setval('album_id_seq', 200000),
+    setval('account_id_seq', 300000)
+  """
 
 fn with_distinct_ids(scene: fn()) { with_server_after(distinct_ids, scene) }
 
@@ -70,8 +74,12 @@ fn set_up_member(name: Str) -> Customer {
     _ = friend.delete(at_risk, "keep")
   }
 
-  next = member.client.get("/saved/at-risk?limit=1").text_at("next")
-  _ = member.client.get("/saved/at-risk?after={next}")
+  _ = member.add_album(photos)  // So that each list has a second page.
+  for list in ["/photos", "/saved", "/saved/at-risk", "/albums"] {
+    next = member.client.get("{list}?limit=1").text_at("next")
+    _ = member.client.get("{list}?after={next}")
+  }
+
   Customer {
     people: [member.client],
     staff: [operator()],

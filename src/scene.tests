@@ -63,6 +63,12 @@ pub fn set_allowance(account: Int, bytes: Int) -> Reply {
 
 pub fn Person.set_allowance(self, bytes: Int) -> Reply { set_allowance(@id, bytes) }
 
+pub fn Person.set_limit(self, bytes: Int) -> Reply {
+  @client.put("/me/inherit-limit", json.object().put("inherit_limit_bytes", bytes).finish())
+}
+
+pub fn Person.remove_limit(self) -> Reply { @client.delete("/me/inherit-limit") }
+
 pub fn Person.used(self) -> Int { @client.get("/me").int_at("used_bytes") }
 
 pub fn Person.inherited(self) -> Int { @client.get("/me").int_at("inherited_bytes") }

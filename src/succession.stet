@@ -6,7 +6,7 @@ pub data Offer { account: Int, place: Int }
 pub data Orphan { id: Int, bytes: PhotoSize, offers: List<Offer> }
 pub data Decision { photo_id: Int, bytes: PhotoSize, holder: Int? }
 
-// How much of its allowance each account has left.
+// How much more each account can take, within both its allowance and its inherit limit.
 pub type Rooms = Map<Int, ByteCount>
 
 spec fn charged(decisions: [Decision], account: Int) -> Int {
