@@ -77,6 +77,12 @@ pub fn room_of(edit tx: Tx, member: Member) -> Int {
   row.required(tx.one<Int>("select allowance_bytes - used_bytes from {member.account()}"))
 }
 
+// It's none if they have no limit, and negative if they're over it.
+pub fn room_within_limit(edit tx: Tx, member: Member) -> Int? {
+  account = show_own_account(member, edit tx)
+  (try account.inherit_limit_bytes) - account.inherited_bytes
+}
+
 fn show_own_account(member: Member, edit tx: Tx) -> Account {
   row.required(tx.one<Account>("select * from {member.account()}"))
 }

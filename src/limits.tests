@@ -17,6 +17,13 @@ fn held(person: Person, photos: [Int]) -> List<Int> {
   photos.filter(photo => person.status_of(photo) == "charged_to_you")
 }
 
+// `bytes_over_limit` and `bytes_short`, for the one photo of theirs that's at risk.
+fn shortfall(person: Person) -> (Int, Int) {
+  reply = person.client.get("/saved/at-risk")
+  expect reply.int_at("items.size") == 1
+  (reply.int_at("items.0.bytes_over_limit"), reply.int_at("items.0.bytes_short"))
+}
+
 test "a photo that's over a saver's limit passes to the next, and leaves room for uploads" {
   with_server(() => {
     (ann, bo, cy) = (join("ann"), join("bo"), join("cy"))
@@ -30,6 +37,36 @@ test "a photo that's over a saver's limit passes to the next, and leaves room fo
     expect held(bo, [a, b, c]) == [a, c] and held(cy, [a, b, c]) == [b]
     expect bo.try_upload(60).status() == 201
     expect bo.used() == 100 and bo.inherited() == 40
+  })
+}
+
+test "a photo at risk says what the limit lacks, and rescues don't take room that it keeps" {
+  with_server(() => {
+    (ann, bo) = (join("ann"), join("bo"))
+    _ = bo.set_limit(30)
+    (own, a, b) = (bo.upload(60), ann.upload(30), ann.upload(25))
+    for photo in [a, b] { bo.save(photo, willing: true) }
+    expect ann.close("keep").body == `{"handed_over":1,"in_grace":1,"removed":0}`
+    expect shortfall(bo) == (25, 25)
+
+    _ = bo.delete(own, "withdraw")
+    expect bo.status_of(b) == "at_risk" and bo.try_upload(60).status() == 201
+    _ = bo.set_limit(55)
+    expect shortfall(bo) == (0, 15)
+
+    raised = bo.set_allowance(115)
+    expect raised.int_at("used_bytes") == 115 and limit_and_inherited(raised) == (55, 55)
+  })
+}
+
+test "a member with no limit is never over it, and one who is over has to make that up too" {
+  with_server(() => {
+    (ann, bo) = (join("ann"), join("bo", 50))
+    for bytes in [30, 25] { bo.save(ann.upload(bytes), willing: true) }
+    _ = ann.close("keep")
+    expect shortfall(bo) == (0, 5)
+    _ = bo.set_limit(10)
+    expect shortfall(bo) == (45, 45)
   })
 }
 

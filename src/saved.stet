@@ -62,14 +62,18 @@ data AtRisk is Json, Row {
   bytes: Int,
   grace_ends_at: Moment,
   willing: Bool,
-  bytes_short: Int,  // How much more room the caller would need to hold it.
+  bytes_short: Int,       // How much more room the caller would need to hold it.
+  bytes_over_limit: Int,  // How much their inherit limit would have to rise.
 }
 
 // The saved photos that are in their grace period, with those that will go soonest first.
 fn list_at_risk(member: Member, edit tx: Tx, paging: Paging) -> Page<AtRisk> {
   room = accounts.room_of(edit tx, member)
+  within_limit = accounts.room_within_limit(edit tx, member)  // `greatest` skips a null.
   rows: sql.Rows<AtRisk> = """
-    select photo.id, title, bytes, grace_ends_at, willing, greatest(bytes - {room}, 0) as bytes_short
+    select photo.id, title, bytes, grace_ends_at, willing,
+      greatest(bytes - {room}, bytes - {within_limit}, 0) as bytes_short,
+      greatest(bytes - {within_limit}, 0) as bytes_over_limit
     from {member.saves()} join {member.saved_photos()} on photo.id = save.photo_id
     where grace_ends_at is not null
     """
