@@ -1,5 +1,6 @@
 // Accounts and their storage allowances.
 import error
+import format { Flat }
 import json { Json }
 import sql { Row }
 import server/auth
@@ -88,19 +89,25 @@ fn show_own_account(member: Member, edit tx: Tx) -> Account {
 }
 
 data NewLimit is Json { inherit_limit_bytes: ByteCount }
+data LimitReply is Json { account: Flat<Account>, handed_over: Int }
 
-fn set_inherit_limit(member: Member, edit tx: Tx, new: NewLimit) -> Account {
+fn set_inherit_limit(member: Member, edit tx: Tx, new: NewLimit) -> LimitReply {
   change_limit(edit tx, member, new.inherit_limit_bytes)
 }
 
-fn remove_inherit_limit(member: Member, edit tx: Tx) -> Account {
+fn remove_inherit_limit(member: Member, edit tx: Tx) -> LimitReply {
   change_limit(edit tx, member, none)
 }
 
-fn change_limit(edit tx: Tx, member: Member, limit: Int?) -> Account {
+fn change_limit(edit tx: Tx, member: Member, limit: Int?) -> LimitReply {
   tx.must_change("update {member.account()} set inherit_limit_bytes = {limit}")
+  var handed_over = 0
+  if room_within_limit(edit tx, member) is some(room) and room < 0 {
+    handed_over = custody.pass_on_inherited(edit tx, member, excess: -room)
+  }
+
   custody.rescue_for(edit tx, member.id)
-  show_own_account(member, edit tx)
+  LimitReply { account: Flat(show_own_account(member, edit tx)), handed_over }
 }
 
 // The choice applies to the member's own uploads. The oldest photos find holders first.

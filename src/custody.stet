@@ -87,6 +87,27 @@ pub fn drop_saves(edit tx: Tx, member: Member, photo_ids: [Int]) -> Int {
     """)
 }
 
+// Passes on what the member inherited until that has freed `excess` bytes, or all have been tried.
+// Returns how many photos went. Each goes straight to its next holder or stays, so none is put at
+// risk, and the member's saves and albums aren't touched.
+pub fn pass_on_inherited(edit tx: Tx, member: Member, excess: Int) -> Int {
+  photo_ids = tx.all<Int>("""
+    select photo.id from {member.held_photos()} join {member.saves()} on save.photo_id = photo.id
+    where {member.has_inherited()} order by willing, photo.id desc
+    """)
+  var handed_over = 0, freed = 0
+  for batch in photo_ids.chunks(batch_size) {
+    decisions = decide(load_offers(edit tx, batch))
+    (count, bytes) = succession.just_enough(decisions, excess - freed)
+    handed_over += save_handovers(edit tx, decisions[..count])
+    freed += bytes
+    if freed >= excess { break }
+  }
+
+  tx.must_change("update {member.account()} set used_bytes = used_bytes - {freed}")
+  handed_over
+}
+
 // Call this whenever an account gains room or becomes willing, so that no photo stays in grace
 // while someone could take it. Those that are closest to going come first.
 //
@@ -133,8 +154,9 @@ fn load_offers(edit tx: Tx, photo_ids: [Int]) -> List<OfferRow> {
       select account.id as account, save.id as place, {room} as room
       from {access.all_saves()} join {access.all_accounts()} on account.id = save.member_id
       where save.photo_id = photo.id and willing and {room} >= photo.bytes
+        and save.member_id is distinct from photo.holder_id
       order by save.id limit {succession.shortlist_size(photo_ids.size)}) offer
-    where photo.id = any({photo_ids}) and photo.holder_id is null
+    where photo.id = any({photo_ids})
     order by array_position({photo_ids}::bigint[], photo.id)
     """)
 }

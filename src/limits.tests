@@ -1,7 +1,11 @@
 // A member's limit on how much they inherit.
 import keys { KeyChecks, Keys }
+import sql
 import server/scenarios { Reply }
-import ./scene { Person, join, operator, test_keys, with_server }
+import server/test_db
+import ./database
+import ./main
+import ./scene { Person, join, operator, test_keys, with_server, with_token }
 
 with scenarios
 with Keys, KeyChecks = test_keys()
@@ -17,6 +21,12 @@ fn held(person: Person, photos: [Int]) -> List<Int> {
   photos.filter(photo => person.status_of(photo) == "charged_to_you")
 }
 
+// The same two, and then `handed_over`.
+fn outcome(reply: Reply) -> (Int?, Int, Int) {
+  (limit, inherited) = limit_and_inherited(reply)
+  (limit, inherited, reply.int_at("handed_over"))
+}
+
 // `bytes_over_limit` and `bytes_short`, for the one photo of theirs that's at risk.
 fn shortfall(person: Person) -> (Int, Int) {
   reply = person.client.get("/saved/at-risk")
@@ -27,7 +37,7 @@ fn shortfall(person: Person) -> (Int, Int) {
 test "a photo that's over a saver's limit passes to the next, and leaves room for uploads" {
   with_server(() => {
     (ann, bo, cy) = (join("ann"), join("bo"), join("cy"))
-    expect limit_and_inherited(bo.set_limit(40)) == (40, 0)
+    expect outcome(bo.set_limit(40)) == (40, 0, 0)
     (a, b, c) = (ann.upload(30), ann.upload(30), ann.upload(10))
     for saver in [bo, cy] {
       for photo in [a, b, c] { saver.save(photo, willing: true) }
@@ -80,7 +90,7 @@ test "removing a limit rescues what it kept out, and can be repeated" {
 
     removed = bo.remove_limit()
     expect removed.json_at("inherit_limit_bytes") == "null"
-    expect limit_and_inherited(removed) == (none, 10)
+    expect outcome(removed) == (none, 10, 0)
     expect bo.remove_limit().body == removed.body
   })
 }
@@ -121,5 +131,119 @@ test "a limit has to be in range, and is the member's to set and the operator's 
     expect operator().put(path, body).status() == 403 and operator().delete(path).status() == 403
     expect limit_and_inherited(bo.client.get("/me")) == (most, 0)
     expect operator().get("/accounts").int_at("items.0.inherit_limit_bytes") == most
+  })
+}
+
+// ## A limit below what one holds
+
+test "a lower limit passes on the unwanted and then the newest, and they stay saved" {
+  with_server(() => {
+    (ann, bo, cy) = (join("ann"), join("bo"), join("cy"))
+    (a, b, c, d) = (ann.upload(20), ann.upload(20), ann.upload(20), ann.upload(30))
+    all: List<Int> = [a, b, c, d]
+    for photo in all { bo.save(photo, willing: true) }
+    album = bo.add_album(all)
+    _ = bo.set_cover(album, c)
+    for photo in [a, b, c] { cy.save(photo, willing: true) }
+    expect ann.close("keep").int_at("handed_over") == 4 and held(bo, all) == all
+
+    bo.save(a, willing: false)
+    expect outcome(bo.set_limit(50)) == (50, 50, 2)
+    expect held(cy, all) == [a, c] and held(bo, all) == [b, d]
+    expect bo.standing(c) == ("charged_to_another", false) and bo.album(album) == (all, c)
+
+    // Nobody else has saved D, so it stays.
+    expect outcome(bo.set_limit(0)) == (0, 30, 1) and held(bo, all) == [d]
+    for saver in [bo, cy] {
+      expect saver.client.get("/saved/at-risk").int_at("items.size") == 0
+    }
+
+    expect outcome(bo.remove_limit()) == (none, 30, 0)
+    expect cy.delete(c, "keep").int_at("handed_over") == 1 and held(bo, all) == [c, d]
+    expect cy.delete(a, "keep").int_at("in_grace") == 1
+  })
+}
+
+test "a photo that's passed on skips a saver over their limit, and its room rescues another" {
+  with_server(() => {
+    (ann, bo, cy, dee) = (join("ann"), join("bo", 50), join("cy"), join("dee"))
+    _ = cy.set_limit(49)
+    (a, b) = (ann.upload(50), ann.upload(10))
+    for photo in [a, b] { bo.save(photo, willing: true) }
+    for saver in [cy, dee] { saver.save(a, willing: true) }
+    _ = ann.close("keep")
+    expect held(bo, [a, b]) == [a] and bo.status_of(b) == "at_risk"
+
+    expect outcome(bo.set_limit(20)) == (20, 10, 1)
+    expect held(dee, [a, b]) == [a] and held(bo, [a, b]) == [b]
+  })
+}
+
+test "a member who stays over their limit inherits nothing, and passes on more only if they ask" {
+  with_server(() => {
+    (ann, bo, cy) = (join("ann"), join("bo"), join("cy", 0))
+    (own, large, small) = (bo.upload(5), ann.upload(30), ann.upload(1))
+    for photo in [large, small] { bo.save(photo, willing: true) }
+    for photo in [own, large] { cy.save(photo, willing: true) }
+    _ = ann.delete(large, "keep")
+    expect outcome(bo.set_limit(29)) == (29, 30, 0)
+    expect ann.delete(small, "keep").int_at("in_grace") == 1
+
+    // Cy could now take either of his photos.
+    expect cy.set_allowance(100).int_at("used_bytes") == 0
+    expect bo.try_upload(1).status() == 201 and bo.set_allowance(200).status() == 200
+    expect held(bo, [own, large, small]) == [own, large]
+    expect outcome(bo.set_limit(29)) == (29, 1, 1)
+    expect held(bo, [own, large, small]) == [own, small]
+  })
+}
+
+test "a member keeps their place in line for a photo that they passed on" {
+  with_server(() => {
+    (ann, bo, cy, dee) = (join("ann"), join("bo"), join("cy"), join("dee"))
+    photo = ann.upload(5)
+    for saver in [bo, cy, dee] { saver.save(photo, willing: true) }
+    _ = ann.close("keep")
+    expect outcome(bo.set_limit(5)) == (5, 5, 0) and outcome(bo.set_limit(4)) == (4, 0, 1)
+    expect outcome(bo.set_limit(5)) == (5, 0, 0)
+    expect outcome(cy.set_limit(0)) == (0, 0, 1) and bo.standing(photo) == ("charged_to_you", true)
+  })
+}
+
+test "a retry of a limit gets the first reply, and passes nothing more on" {
+  with_server(() => {
+    (ann, bo, cy) = (join("ann"), join("bo"), join("cy", 5))
+    for photo in [ann.upload(5), ann.upload(5)] {
+      for saver in [bo, cy] { saver.save(photo, willing: true) }
+    }
+
+    _ = ann.close("keep")
+    first = bo.with_key("once").set_limit(0)
+    _ = cy.set_allowance(10)
+    expect outcome(first) == (0, 5, 1) and bo.with_key("once").set_limit(0).body == first.body
+    expect bo.inherited() == 5
+  })
+}
+
+// The rows that the server left before it had limits. Bo has uploaded 20 bytes, and has inherited
+// A, which Cy saved after him.
+const before_limits: Sql = """
+  do $$ begin
+  insert into account (name, allowance_bytes, used_bytes)
+    values ('ann', 100, 0), ('bo', 100, 50), ('cy', 100, 0);
+  insert into photo (title, bytes, uploader_id, holder_id)
+    values ('Own', 20, 2, 2), ('A', 30, null, 2);
+  insert into save (member_id, photo_id, willing) values (2, 1, true), (2, 2, true), (3, 2, true);
+  end $$
+  """
+
+test "a photo that was inherited before there were limits is passed on like any other" {
+  old_steps = database.Migrations.steps[..13]  // Those before add_inherited_bytes.
+  test_db.run(main.main, old_steps, inserts: [before_limits], () => {
+    token = operator().post("/accounts/2/token", "").text_at("token")
+    bo = Person { id: 2, client: with_token("bo", token) }
+    expect bo.used() == 50 and limit_and_inherited(bo.client.get("/me")) == (none, 30)
+    lowered = bo.set_limit(29)
+    expect outcome(lowered) == (29, 0, 1) and lowered.int_at("used_bytes") == 20
   })
 }

@@ -5,6 +5,8 @@
 // - Someone is charged for more than their allowance. The constraint within_allowance refuses it.
 // - A handover or a rescue takes someone past their inherit limit. The rule within_inherit_limit
 //   refuses it, going by a total that the database keeps itself.
+// - Changing a limit puts a photo at risk, or changes anyone's saves or albums.
+//   custody.pass_on_inherited only changes a photo's holder, and only once it has found the next.
 // - An account's usage isn't the sum of the photos it holds. The rule charges_add_up refuses it.
 // - A photo is neither charged to one account nor in its grace period, or is both. The constraint
 //   held_or_in_grace refuses it.

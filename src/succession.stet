@@ -1,4 +1,4 @@
-// Decides who takes over the photos that have no holder. It reads and saves nothing.
+// Decides who takes over the photos that need a new holder. It reads and saves nothing.
 import ./units { ByteCount, PhotoSize }
 
 // A willing saver. The lower their place, the earlier they saved the photo.
@@ -76,6 +76,34 @@ fn charge_earliest(photo: Orphan, edit rooms: Rooms) -> Int? {
   edit room = rooms.get(earliest.account) else panic("an account with room is in the map")
   room -= photo.bytes
   earliest.account
+}
+
+// ## Getting within a limit
+
+spec fn passed_on(decisions: [Decision]) -> Int {
+  decisions.sum(decision => if decision.holder is not none { decision.bytes } else { 0 })
+}
+
+// For a holder who is `excess` bytes over their limit. Returns how many of the decisions to carry
+// out, from the first, and how many bytes that frees. No decision depends on a later one, so those
+// are still right without the rest.
+pub fn just_enough(decisions: [Decision], excess: Int) -> (Size, Int) {
+  claim result.0 <= decisions.size and result.1 == passed_on(decisions[..result.0])
+
+  // The harms: staying over the limit with a photo untried, or losing one while already within it.
+  claim result.1 >= excess or result.0 == decisions.size
+  claim every at in 0..result.0 { passed_on(decisions[..at]) < excess }
+
+  var freed = 0
+  for done, decision in decisions {
+    invariant freed == passed_on(decisions[..done])
+    invariant every at in 0..done { passed_on(decisions[..at]) < excess }
+
+    if freed >= excess { return (done, freed) }
+    if decision.holder is not none { freed += decision.bytes }
+  }
+
+  (decisions.size, freed)
 }
 
 // ## Batches

@@ -23,3 +23,12 @@ test "a photo with no offers has no holder" {
   expect holders([], []).is_empty()
   expect holders([orphan(1, [])], [(1, 10)]) == [none]
 }
+
+test "a holder passes on just enough, and a photo that stays frees nothing" {
+  decisions = choose_holders(
+    [orphan(6, []), orphan(4, [(1, 1)]), orphan(3, [(1, 2)])],
+    Map.of_pairs([(1, 10)]),
+  )
+  expect [0, 1, 4, 5, 8].map(excess => just_enough(decisions, excess))
+    == [(0, 0), (2, 4), (2, 4), (3, 7), (3, 7)]
+}
