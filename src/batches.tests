@@ -5,7 +5,7 @@ import random
 import server/db { Db }
 import server/scenarios
 import server/test_db
-import ./scene { join, set_allowance, test_keys, with_server }
+import ./scene { commit, join, set_allowance, test_keys, with_server }
 
 with scenarios
 with Keys, KeyChecks = test_keys()
@@ -47,14 +47,17 @@ fn new_world(edit rng: random.Rng, photos: Int, savers: Int, space: Space) -> Wo
   World { sizes, rooms, saves, holders: List.filled(photos, none) }
 }
 
+fn World.offer(edit self, photo: Int) {
+  size = @sizes[photo]
+  able = @saves.filter(save => save.photo == photo and save.willing and @rooms[save.saver] >= size)
+  earliest = able.first() else return
+  @holders[photo] = earliest.saver
+  @rooms[earliest.saver] -= size
+}
+
 fn World.hand_over(edit self) {
-  for photo, size in @sizes {
-    if @holders[photo] is not none { continue }
-    able =
-      @saves.filter(save => save.photo == photo and save.willing and @rooms[save.saver] >= size)
-    earliest = able.first() else continue
-    @holders[photo] = earliest.saver
-    @rooms[earliest.saver] -= size
+  for photo in 0..@sizes.size {
+    if @holders[photo] is none { @offer(photo) }
   }
 }
 
@@ -143,4 +146,29 @@ test "many photos find the right holders, wherever a batch ends" {
   space = each(Space.all)
   var rng = random.new(photos)
   with_server(() => play(edit rng, photos, savers, space))
+}
+
+// The holder has inherited them all, and is unwilling to hold every seventh. They stop within the
+// first batch, at its very end or just after, in a later one, or never.
+test "a lower limit passes on the right photos, and stops in time wherever a batch ends" {
+  set_time_limit(5m)
+  (savers, tried) = each((150, 1), (150, 99), (150, 100), (150, 101), (300, 201), (40, 250))
+  var rng = random.new(tried)
+  var world = new_world(edit rng, 250, savers, each(Space.all))
+  order = List.filled_by(250, photo => photo).sorted_by(photo => (photo % 7 != 0, -photo))
+  with_server(() => {
+    holder = join("holder", 10_000)
+    world.store(holder.id)
+    commit("update save set willing = false where member_id = {holder.id} and photo_id % 7 = 0")
+
+    // The limit is just what's left once the first few have been tried, or else is out of reach.
+    for photo in order[..tried] { world.offer(photo) }
+    left = order.filter(photo => world.holders[photo] is none).sum(photo => world.sizes[photo])
+    reply = holder.set_limit(if tried < order.size { left } else { 0 })
+    expect reply.int_at("handed_over") == world.holders.count(each => each is not none)
+    expect reply.int_at("inherited_bytes") == left and reply.int_at("used_bytes") == left
+
+    for edit each in world.holders { each = each else holder.id - first_saver }
+    world.compare()
+  })
 }

@@ -27,6 +27,7 @@ data Album { id: Int, owner: Int, photos: List<Int> = [], chosen_cover: Int? = n
 // A member goes by their index in `allowances`.
 data Model {
   allowances: List<Int>,
+  limits: List<Int?> = [none, none, none, none],
   photos: List<Photo> = [],
   albums: List<Album> = [],
   today: Int = 0,
@@ -55,6 +56,21 @@ fn Model.inherited(self, who: Int) -> Int {
 
 fn Model.room(self, who: Int) -> Int { @allowances[who] - @used(who) }
 
+// How far their limit would have to rise for them to inherit this many more bytes.
+fn Model.over_limit(self, who: Int, bytes: Int) -> Int {
+  limit = @limits[who] else return 0
+  max(@inherited(who) + bytes - limit, 0)
+}
+
+fn Model.earliest_with_room(self, photo: Photo) -> Int? {
+  photo.savers.first_where(saver => {
+    saver.willing
+      and photo.holder != some(saver.who)
+      and @room(saver.who) >= photo.bytes
+      and @over_limit(saver.who, photo.bytes) == 0
+  })?.who
+}
+
 fn Model.has_saved(self, who: Int, id: Int) -> Bool {
   @photos.any(photo => photo.id == id and photo.is_saved_by(who))
 }
@@ -78,9 +94,7 @@ fn Model.settle(edit self) {
 
   for at in List.filled_by(@photos.size, at => at).sorted_by(at => @photos[at].deadline) {
     if @photos[at].holder is not none { continue }
-    able =
-      @photos[at].savers.filter(saver => saver.willing and @room(saver.who) >= @photos[at].bytes)
-    @photos[at].holder = able.first()?.who
+    @photos[at].holder = @earliest_with_room(@photos[at])
   }
 
   for at in 0..@albums.size {
@@ -149,6 +163,33 @@ fn delete(edit model: Model, at: Int, who: Int, people: [Person], others_keep: B
 
   model.give_up(holder, id, others_keep)
   check_outcome(edit model, [id], people[holder].delete(id, others))
+}
+
+// Returns how many photos it passed on.
+fn Model.set_limit(edit self, who: Int, limit: Int?) -> Int {
+  @limits[who] = limit
+  var handed_over = 0
+  for willing in [false, true] {
+    for at in reverse 0..@photos.size {
+      photo = copy @photos[at]
+      if photo.holder != some(who) or photo.is_shared { continue }
+      if photo.saver(who).willing != willing or @over_limit(who, 0) == 0 { continue }
+      @photos[at].holder = @earliest_with_room(photo) else continue
+      handed_over += 1
+    }
+  }
+
+  handed_over
+}
+
+// Returns how many photos it passed on.
+fn change_limit(edit model: Model, who: Int, person: Person, limit: Int?) -> Int {
+  reply = if limit is some(bytes) { person.set_limit(bytes) } else { person.remove_limit() }
+  handed_over = model.set_limit(who, limit)
+  model.settle()
+  expect reply.int_at("handed_over") == handed_over
+  compare_account(model, who, reply)
+  handed_over
 }
 
 fn add_album(edit model: Model, who: Int, person: Person) {
@@ -228,6 +269,7 @@ fn close(edit model: Model, who: Int, edit person: Person, others_keep: Bool) {
   check_outcome(edit model, held, person.close(if others_keep { "keep" } else { "withdraw" }))
 
   person = join("someone", model.allowances[who])
+  model.limits[who] = none
   add_album(edit model, who, person)
 }
 
@@ -277,7 +319,7 @@ fn read_list<T: Json + Owned + Copy>(person: Person, path: Str, limit: Int) -> L
 }
 
 data Saved is Json { id: Int, bytes: Int, willing: Bool, status: Text, inherited: Bool }
-data AtRisk is Json { id: Int, bytes: Int, willing: Bool, bytes_short: Int }
+data AtRisk is Json { id: Int, bytes: Int, willing: Bool, bytes_short: Int, bytes_over_limit: Int }
 data Shared is Json { id: Int, bytes: Int, uploader_id: Int }
 data Summary is Json { id: Int, cover_photo_id: Int? }
 
@@ -299,14 +341,19 @@ fn compare_saves(model: Model, who: Int, person: Person, limit: Int) {
     id: photo.id,
     bytes: photo.bytes,
     willing: photo.saver(who).willing,
-    bytes_short: max(photo.bytes - model.room(who), 0),
+    bytes_short: max(photo.bytes - model.room(who), model.over_limit(who, photo.bytes)),
+    bytes_over_limit: model.over_limit(who, photo.bytes),
   })
 }
 
-fn compare_holdings(model: Model, who: Int, person: Person) {
-  account = person.client.get("/me")
+fn compare_account(model: Model, who: Int, account: Reply) {
   expect account.int_at("used_bytes") == model.used(who)
   expect account.int_at("inherited_bytes") == model.inherited(who)
+  expect account.json_at("inherit_limit_bytes").to_int() == model.limits[who]
+}
+
+fn compare_holdings(model: Model, who: Int, person: Person) {
+  compare_account(model, who, person.client.get("/me"))
   compare_saves(model, who, person, limit: 100)
   for album in model.albums.filter(album => album.owner == who) {
     expect person.album(album.id) == (album.photos, album.cover())
@@ -349,5 +396,72 @@ test "the server agrees with a plain model" {
         compare_pages(model, rng.below(people.size), people, edit rng)
       }
     }
+  })
+}
+
+// Someone uploads a photo, most of the others save it in some order, and it's given up.
+fn bequeath(edit model: Model, people: [Person], edit rng: random.Rng) {
+  var line = List.filled_by(people.size, who => who)
+  rng.shuffle(edit line)
+  at = model.photos.size
+  upload(edit model, line[0], people[line[0]], 1 + rng.below(4))
+  if model.photos.size == at { return }
+  for who in line[1..] {
+    if rng.below(5) > 0 {
+      save(edit model.photos[at], who, people[who], willing: rng.below(5) > 0, model.step)
+    }
+  }
+
+  delete(edit model, at, line[0], people, others_keep: true)
+}
+
+// What the members see that no change of a limit may alter, and what it may only take from.
+fn saves_and_risks(model: Model, people: [Person]) -> (List<List<Int>>, Set<Int>) {
+  var saves = List<List<Int>>(), at_risk = Set<Int>()
+  for person in people {
+    saved = read_list<Saved>(person, "/saved?", 100)
+    saves.push(saved.map(photo => photo.id))
+    at_risk.extend(saved.filter(photo => photo.status == "at_risk").map(photo => photo.id))
+  }
+
+  for album in model.albums {
+    (photos, cover) = people[album.owner].album(album.id)
+    saves.push(photos)
+    if cover is some(id) { saves.push([id]) }
+  }
+
+  (saves, at_risk)
+}
+
+// The steps above seldom leave anyone with much that's inherited, so this adds more of that.
+test "the server agrees with the model when members limit what they inherit" {
+  set_time_limit(5m)
+  var rng = random.new(each(0..6))
+  with_server(() => {
+    var model = Model { allowances: [15, 25, 35, 45] }, passed_on = 0
+    var people = model.allowances.map(allowance => join("someone", allowance))
+    for who, person in people { add_album(edit model, who, person) }
+    for step in 0..120 {
+      model.step = step
+      match rng.below(3) {
+        0 => bequeath(edit model, people, edit rng)
+        1 => {
+          who = rng.below(people.size)
+          limit: Int? = if rng.below(2) > 0 { rng.below(model.inherited(who) + 5) } else { none }
+          (saves, at_risk) = saves_and_risks(model, people)
+          passed_on += change_limit(edit model, who, people[who], limit)
+
+          // The harms, which don't go by the model's answers.
+          (saves_after, at_risk_after) = saves_and_risks(model, people)
+          expect saves_after == saves and at_risk.has_all(at_risk_after)
+        }
+        else => take_step(edit model, edit people, edit rng)
+      }
+
+      model.settle()
+      for who, person in people { compare_holdings(model, who, person) }
+    }
+
+    expect passed_on >= 5  // Or else these steps would test little.
   })
 }
