@@ -51,6 +51,28 @@ test "whatever fails, a leaver's uploads are withdrawn and the rest passed on to
   })
 }
 
+test "whatever fails, a limit is set and photos passed on and rescued together or not at all" {
+  set_time_limit(5m)
+  with_server(() => {
+    (ann, bo, cy) = (join("ann"), join("bo", 5), join("cy"))
+    (large, small) = (ann.upload(5), ann.upload(1))
+    for photo in [large, small] { bo.save(photo, willing: true) }
+    cy.save(large, willing: true)
+    _ = ann.close("keep")
+
+    reply = simulate(() => bo.set_limit(1))
+    statuses = [large, small].map(photo => bo.status_of(photo))
+    if bo.client.get("/me").json_at("inherit_limit_bytes") == "1" {
+      expect statuses == ["charged_to_another", "charged_to_you"]
+      expect bo.inherited() == 1 and cy.inherited() == 5
+    } else {
+      expect reply.end is not :status(200)
+      expect statuses == ["charged_to_you", "at_risk"]
+      expect bo.inherited() == 5 and cy.inherited() == 0
+    }
+  })
+}
+
 // The access test works out what an id is by its value, so no two kinds of row may share one.
 // Nor may an id be a small number, or it can take a page's `limit=1` for account 1.
 const distinct_ids: Sql = """

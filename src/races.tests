@@ -130,6 +130,74 @@ test "a saver who gains room just as an heir leaves with withdraw gets only what
   })
 }
 
+test "a saver who sets a limit just as a photo comes to them doesn't end up over it" {
+  set_time_limit(5m)
+  try_each_start(start => {
+    (ann, bo, cy) = (join("ann"), join("bo"), join("cy"))
+    photo = ann.upload(5)
+    for saver in [bo, cy] { saver.save(photo, willing: true) }
+
+    (deleted, limited) = race(start, () => ann.delete(photo, "keep"), () => bo.set_limit(4))
+    expect (deleted.int_at("handed_over"), limited.int_at("inherited_bytes")) == (1, 0)
+    expect bo.used() == 0 and cy.inherited() == 5
+    limited.int_at("handed_over") == 1
+  })
+}
+
+test "a photo isn't left at risk if its saver removes their limit just as its holder leaves" {
+  set_time_limit(5m)
+  try_each_start(start => {
+    (ann, bo) = (join("ann"), join("bo"))
+    photo = ann.upload(5)
+    bo.save(photo, willing: true)
+    _ = bo.set_limit(0)
+
+    (deleted, removed) = race(start, () => ann.delete(photo, "keep"), () => bo.remove_limit())
+    expect (deleted.status(), removed.status()) == (200, 200) and bo.inherited() == 5
+    deleted.int_at("in_grace") == 1
+  })
+}
+
+test "two members who lower their limits at once can't both have the same saver's room" {
+  set_time_limit(5m)
+  try_each_start(start => {
+    (ann, bo, cy, dee) = (join("ann"), join("bo"), join("cy"), join("dee"))
+    _ = dee.set_limit(5)
+    for heir in [bo, cy] {
+      photo = ann.upload(5)
+      for saver in [heir, dee] { saver.save(photo, willing: true) }
+    }
+
+    _ = ann.close("keep")
+    (his, hers) = race(start, () => bo.set_limit(0), () => cy.set_limit(0))
+    expect (his.int_at("handed_over"), hers.int_at("handed_over"), bo.used(), cy.used()) is (
+      1,
+      0,
+      0,
+      5,
+    ) | (0, 1, 5, 0)
+    expect dee.inherited() == 5
+    his.int_at("handed_over") == 1
+  })
+}
+
+test "a photo stays, or passes in time, if a limit is lowered just as the next saver leaves" {
+  set_time_limit(5m)
+  try_each_start(start => {
+    (ann, bo, cy) = (join("ann"), join("bo"), join("cy"))
+    photo = ann.upload(5)
+    for saver in [bo, cy] { saver.save(photo, willing: true) }
+    _ = ann.close("keep")
+
+    // If Cy is given it first, it's her leaving that puts it at risk.
+    (limited, closed) = race(start, () => bo.set_limit(0), () => cy.close("keep"))
+    is_passed_on = limited.int_at("handed_over") == 1
+    expect (closed.int_at("in_grace"), bo.status_of(photo))
+      == if is_passed_on { (1, "at_risk") } else { (0, "charged_to_you") }
+    is_passed_on
+  })
+}
+
 test "a photo that's withdrawn while it's being put in an album isn't left there" {
   set_time_limit(5m)
   try_each_start(start => {

@@ -1,6 +1,6 @@
 #!/usr/bin/env python3
 """Has a crowd trade a few photos through two copies of the built server, all at the same time."""
-import collections, random, time
+import collections, math, random, time
 from concurrent.futures import ThreadPoolExecutor
 
 from support import ADMIN, PORT, call, join, running_server, send, sql
@@ -13,7 +13,12 @@ BROKEN = {
         select photo.id from photo, save, account
         where grace_ends_at > now() and photo_id = photo.id and member_id = account.id and willing
           and bytes + (select coalesce(sum(bytes), 0) from photo where holder_id = account.id)
-            <= allowance_bytes""",
+            <= allowance_bytes
+          and (inherit_limit_bytes is null or bytes + inherited_bytes <= inherit_limit_bytes)""",
+    "an account's inherited bytes aren't the sum of its inherited photos": """
+        select id from account where inherited_bytes <> (
+          select coalesce(sum(bytes), 0) from photo
+          where holder_id = account.id and uploader_id is distinct from account.id)""",
     "a photo has no savers": "select id from photo except select photo_id from save",
     "an account holds more than its allowance": """
         select id from account
@@ -27,7 +32,7 @@ class Member:
         self.join()
 
     def join(self):
-        self.token, self.own_uploads = join("member", 8), set()
+        self.token, self.own_uploads, self.most_inherited = join("member", 8), set(), math.inf
         self.id = call(self.token, "GET", "/me", quiet=True)["id"]
         self.album = call(self.token, "POST", "/albums", {"title": "x"}, 201, quiet=True)["id"]
 
@@ -51,8 +56,35 @@ class Member:
         reply = self.send("DELETE", f"/photos/{photo}?others={others}", None, [409 if is_refused else 200])
         self.tally.update(reply or {})
 
+    def change_limit(self, limit):
+        if limit is None:
+            self.send("DELETE", "/me/inherit-limit", None, [200])
+            self.most_inherited = math.inf
+        else:
+            reply = self.send("PUT", "/me/inherit-limit", {"inherit_limit_bytes": limit}, [200])
+            self.most_inherited = max(limit, reply["inherited_bytes"])
+            return reply["handed_over"]
+
+    def check_limit(self):
+        assert self.send("GET", "/me", None, [200])["inherited_bytes"] <= self.most_inherited
+
+    def push_away(self, photos):
+        """Lowers and removes the limit by turns. Returns how many photos that passed on."""
+        handed_over = 0
+        for _ in range(10):
+            handed_over += self.change_limit(self.random.randrange(3))
+            self.check_limit()
+            saved = self.send("GET", "/saved", None, [200])["items"]
+            assert {photo["id"] for photo in saved if photo["status"] != "at_risk"} == photos, saved
+            self.change_limit(None)
+        return handed_over
+
     def step(self):
         pick = self.random
+        if pick.randrange(8) == 0:
+            self.change_limit(pick.choice([None, None, None, 0, 0, 2, 5]))
+        self.check_limit()
+
         saved = self.send("GET", "/saved", None, [200])["items"]
         held = [photo["id"] for photo in saved if photo["status"] == "charged_to_you"]
         photo = pick.choice(self.uploads[-4:] + [photo["id"] for photo in saved[:4]])
@@ -89,6 +121,22 @@ def check_rules():
         assert (ids := sql(query)) == "", (rule, ids)
 
 
+def push_photos_around(pool):
+    """Four new members have saved the same photos, and all keep passing them to each other."""
+    members, leaver = [Member(seed, []) for seed in range(4)], join("leaver", 12)
+    body = {"title": "x", "bytes": 1}
+    photos = {call(leaver, "POST", "/photos", body, 201, quiet=True)["id"] for _ in range(12)}
+    for member in members:
+        for photo in photos:
+            member.save(photo, True)
+    assert call(leaver, "DELETE", "/me?others=keep", quiet=True)["handed_over"] == 12
+
+    handed_over = sum(pool.map(lambda member: member.push_away(photos), members))
+    print({"passed on by limits": handed_over})
+    assert handed_over > 0
+    check_rules()
+
+
 with running_server(), running_server(PORT + 1), ThreadPoolExecutor(MEMBERS) as pool:
     uploads = [0]
     plays = [pool.submit(Member(seed, uploads).play) for seed in range(MEMBERS)]
@@ -100,3 +148,4 @@ with running_server(), running_server(PORT + 1), ThreadPoolExecutor(MEMBERS) as 
     check_rules()
     print(dict(tally))
     assert all(tally[end] > 0 for end in ["handed_over", "in_grace", "removed"]), tally
+    push_photos_around(pool)
