@@ -76,6 +76,13 @@ def rescue_one_at_a_time(fan):
         assert raised["used_bytes"] == PHOTOS - 5
 
 
+def lower_limit(fan):
+    """Each of the fan's photos is offered to the other fans, but none of them has room."""
+    with while_others_upload():
+        reply = call(fan, "PUT", "/me/inherit-limit", {"inherit_limit_bytes": 0})
+        assert (reply["handed_over"], reply["inherited_bytes"]) == (0, PHOTOS - 5), reply
+
+
 def leave_as_heir(fan):
     """The fan has inherited all that they hold, so each photo is offered to the other fans."""
     with while_others_upload():
@@ -87,4 +94,5 @@ with running_server():
     fans = [join("fan", 0) for _ in range(FANS)]
     withdraw_everything(fans[0])
     rescue_one_at_a_time(fans[0])
+    lower_limit(fans[0])
     leave_as_heir(fans[0])

@@ -1,6 +1,7 @@
 #!/usr/bin/env python3
-"""Runs the built server with an account that's at every quota, and closes it under load."""
-import threading
+"""Runs the built server with an account that's at every quota, and closes it under load. Then
+an heir with a full quota of inherited photos lowers their limit."""
+import contextlib, threading
 
 from support import ADMIN, call, join, running_server, sql
 
@@ -46,28 +47,35 @@ def use_each_route(ann):
     call(ann, "DELETE", "/albums/2", status=204)
 
 
-def close_under_load(ann, heirs):
-    """The heirs' accounts are written all the while, which conflicts with the handovers."""
+@contextlib.contextmanager
+def while_writing(accounts, allowance):
+    """The accounts are written all the while, which conflicts with handovers to them."""
     done, failures = threading.Event(), []
 
     def meddle(account):
         try:
             while not done.wait(0.05):
-                call(ADMIN, "PUT", f"/accounts/{account}/allowance", {"allowance_bytes": 3000}, quiet=True)
+                call(ADMIN, "PUT", f"/accounts/{account}/allowance", {"allowance_bytes": allowance}, quiet=True)
         except AssertionError as failure:
             failures.append(failure)
 
-    threads = [threading.Thread(target=meddle, args=(2 + at,)) for at in range(HEIRS)]
+    threads = [threading.Thread(target=meddle, args=(account,)) for account in accounts]
     for thread in threads:
         thread.start()
     try:
-        outcome = call(ann, "DELETE", "/me?others=keep")
+        yield
     finally:
         done.set()
         for thread in threads:
             thread.join()
 
     assert not failures, failures
+
+
+def close_under_load(ann, heirs):
+    with while_writing(range(2, 2 + HEIRS), 3000):
+        outcome = call(ann, "DELETE", "/me?others=keep")
+
     assert outcome == {"handed_over": 15_000, "in_grace": 4999, "removed": 0}, outcome
     assert sql("select count(*) from photo where holder_id = 2 + (id - 2) / 3000") == "15000"
     assert call(heirs[0], "GET", "/saved/at-risk")["items"][0]["id"] == 15_002
@@ -82,6 +90,41 @@ def close_as_heir(heir):
     assert outcome == {"handed_over": 0, "in_grace": 7999, "removed": 1}, outcome
 
 
+def set_limit(token, limit):
+    reply = call(token, "PUT", "/me/inherit-limit", {"inherit_limit_bytes": limit})
+    return reply["handed_over"], reply["inherited_bytes"]
+
+
+def lower_limit_under_load():
+    """The other savers' limits have room for three quarters of what the heir holds."""
+    heir, savers = join("saver", 10**15), [join("saver", 10**15) for _ in range(HEIRS)]
+    holder = call(heir, "GET", "/me", quiet=True)["id"]
+    sql(f"""
+        insert into photo (title, bytes, holder_id)
+          select repeat('📷', 200), 1, {holder} from generate_series(1, {PHOTOS});
+        update account set used_bytes = {PHOTOS} where id = {holder};
+        update account set inherit_limit_bytes = 3000 where id > {holder};
+        insert into save (member_id, photo_id, willing)
+          select account.id, photo.id, true from account, photo
+          where name = 'saver' and holder_id = {holder} order by 1;
+        analyze account, photo, save, album, entry""")
+
+    with while_writing(range(holder + 1, holder + 1 + HEIRS), 10**15):
+        assert set_limit(heir, 0) == (15_000, 5000)
+
+    # The newest went first, to the earliest saver.
+    newest = sql("select max(id) from photo")
+    assert sql(f"select count(*) from photo where holder_id = {holder} + 1 + ({newest} - id) / 3000") == "15000"
+    assert call(heir, "GET", "/saved/at-risk")["items"] == []
+
+    # The first saver takes the rest, and then the heir's limit keeps what they give up in grace.
+    assert call(savers[0], "DELETE", "/me/inherit-limit")["inherited_bytes"] == 3000
+    assert set_limit(heir, 0) == (5000, 0)
+    assert call(savers[0], "DELETE", "/me?others=keep")["in_grace"] == 8000
+    assert call(heir, "GET", "/saved/at-risk")["items"][0]["bytes_over_limit"] == 1
+    assert call(heir, "DELETE", "/me/inherit-limit")["inherited_bytes"] == 8000
+
+
 with running_server():
     ann, heirs = join("ann", 10**15), [join("heir", 3000) for _ in range(HEIRS)]
     fill()
@@ -89,3 +132,4 @@ with running_server():
     use_each_route(ann)
     close_under_load(ann, heirs)
     close_as_heir(heirs[0])
+    lower_limit_under_load()
