@@ -3,8 +3,9 @@
 A photo catalog, served over HTTP and kept in Postgres. A photo can be in many people's albums, but
 counts against one person's allowance. When that holder deletes it or closes their account, they can
 let its savers keep it. It then passes to the earliest willing saver with room. If there's none,
-it's at risk for 30 days, and then goes. Only records are kept, and no image data. NOTES.md has the
-finer rules.
+it's at risk for 30 days, and then goes. A saver has room if the photo fits both their allowance and
+any limit that they've set on what they inherit. Only records are kept, and no image data. NOTES.md
+has the finer rules.
 
 Its uploader, and nobody else, can instead withdraw it from everyone. Someone who has inherited a
 photo can only pass it on, even if they close their account with `withdraw`. **An uploader who has
@@ -12,7 +13,8 @@ let others keep a photo can't take that back, so from then on nobody can withdra
 
 ## Running it
 Set `DATABASE_URL` to an empty database on Postgres 14 or later. `HOST` and `PORT` default to
-127.0.0.1 and 8080. Several copies may share the database.
+127.0.0.1 and 8080. Several copies may share the database. Replace them all before members set
+inherit limits, since a copy from before those answers 500 where it would have exceeded one.
 
     stet build
     export ADMIN_TOKEN=$(openssl rand -hex 16)
@@ -33,11 +35,22 @@ Once it's listening, this has Ann leave, and her photo pass to Bo:
     api $bo GET /saved/at-risk                         # Harbor, and when it will go
     api $bo PUT /saved/1 --json '{"willing": true}'    # "status":"charged_to_you"
 
+**To keep room for your own uploads,** set an inherit limit of your allowance less that room. Bo has
+5,000 bytes, and this keeps 4,000 of them for his own photos:
+
+    api $bo PUT /me/inherit-limit --json '{"inherit_limit_bytes": 1000}'
+
+If he has already inherited more, that passes photos on to other savers until he's within the limit,
+and they stay in his albums. One that nobody can take stays with him, as Harbor does here, so the
+reply has `"inherited_bytes":3000` and `"handed_over":0`. He then inherits nothing while he's over the
+limit, and can send it again later to have another try.
+
 **Two things have no limit,** so admit only members whom you trust with them:
 - What's in grace. A member can fill their allowance, have a friend save it all, give it up and
   start again, and nobody is charged for those photos for 30 days.
 - How often a member calls. Each write with an idempotency key stores about a kilobyte for a day,
-  outside any quota. If you need a rate limit, put one in front of the service.
+  outside any quota, and each try at getting within an inherit limit may offer all their photos
+  again. If you need a rate limit, put one in front of the service.
 
 ## Routes
 | The operator sends | With | To |
@@ -50,6 +63,8 @@ Once it's listening, this has Ann leave, and her photo pass to Bo:
 | A member sends | With | To |
 |-|-|-|
 | `GET /me` | | See their allowance and usage |
+| `PUT /me/inherit-limit` | `inherit_limit_bytes` | Limit how much they hold for others, and pass on what's over that |
+| `DELETE /me/inherit-limit` | | Remove the limit |
 | `DELETE /me` | `?others=keep` or `withdraw` | Close their account. What they inherited is passed on either way |
 | `POST /photos` | `title`, `bytes` | Share a photo, which is charged to them |
 | `GET /photos`, `GET /photos/:id` | Optional `?uploader_id=` on the list | Browse the catalog |
@@ -57,16 +72,19 @@ Once it's listening, this has Ann leave, and her photo pass to Bo:
 | `PUT /saved/:id` | `willing` | Save a photo, and say whether they'd hold it |
 | `DELETE /saved/:id` | | Drop a photo that they don't hold |
 | `GET /saved`, `GET /saved/:id` | | See each one's `status`: `charged_to_you`, `charged_to_another` or `at_risk`, and whether it's `inherited`: held by them, but uploaded by another |
-| `GET /saved/at-risk` | | See those in grace, soonest first, with `grace_ends_at` and the room that they lack, `bytes_short` |
+| `GET /saved/at-risk` | | See those in grace, soonest first, with `grace_ends_at`, the room that they lack, `bytes_short`, and how far their limit would have to rise, `bytes_over_limit` |
 | `POST /albums` | `title` | Add an album |
 | `GET /albums`, `GET /albums/:id`, `DELETE /albums/:id` | | List, see or delete their albums |
 | `PUT /albums/:id/photos/:photo_id` | `position` from 1, or `{}` for last | Add or move a saved photo |
 | `DELETE /albums/:id/photos/:photo_id` | | Take it out of the album |
 | `PUT /albums/:id/cover` | `photo_id` | Choose the cover |
 
-Giving up photos replies with how many were `handed_over`, left `in_grace` and `removed`. A list has
-up to 100 `items`, and takes `limit`, and the last page's `next` as `after`. A failure has an `error`
-and often a `code`. A write may carry an `Idempotency-Key`, so that it's safe to retry.
+An account shows its `allowance_bytes`, its `used_bytes`, the `inherited_bytes` among those, and its
+`inherit_limit_bytes`, which is null for no limit. Changing the limit replies with the account, and
+how many photos that `handed_over`. Giving up photos replies with how many were `handed_over`, left
+`in_grace` and `removed`. A list has up to 100 `items`, and takes `limit`, and the last page's `next`
+as `after`. A failure has an `error` and often a `code`. A write may carry an `Idempotency-Key`, so
+that it's safe to retry.
 
 ## How sure it is
 **Proved,** of the function that chooses new holders (src/succession.stet), for any photos, willing
@@ -77,9 +95,14 @@ savers and room that it's given:
 - For a batch of n photos, it's enough to give it each one's first n willing savers with room. It
   picks the same holders as it would from all the savers, and it doesn't matter where a batch ends.
 
-Those proofs stop at the SQL. That it reads those savers and their present room, takes the photos in
-the right order and saves the choice, is only tested. A rescue reads just the saver who has gained
-room or become willing, and relies on the database's check below that no other could take the photo.
+**Proved,** of the function that says when to stop passing photos on (src/succession.stet), for one
+batch and the excess over the limit that it's given: it stops as soon as enough bytes have found new
+holders, and no sooner unless the batch has run out.
+
+Those proofs stop at the SQL. That it reads those savers and their present room under both allowance
+and limit, takes the photos in the right order, carries the excess from batch to batch and saves the
+choice, is only tested. A rescue reads just the saver who has gained room or become willing, and
+relies on the database's check below that no other could take the photo.
 
 **Proved,** of the function that places a photo in an album (src/albums.stet), if it's given the
 other photos in order: it accepts just the positions from 1 to one past the end, and exactly the
@@ -88,6 +111,8 @@ photos from that position on are to move up. The SQL that reads and moves them i
 **Checked by the database on every commit,** whichever route or job made it (src/database.stet):
 - A photo has one holder or a grace deadline, and never both.
 - An account's usage is the sum of the photos that it holds, and is within its allowance.
+- An account's inherited bytes never rise to more than its limit. The database keeps that total
+  itself, and that it's the right total is only tested.
 - A photo only passes to a saver who is willing.
 - No photo is left in its grace period while a saver is willing and has room. If two writes overlap,
   this relies on both being serializable, as the server's are.
@@ -100,18 +125,18 @@ photos from that position on are to move up. The SQL that reads and moves them i
 **Only tested:** that a photo which its uploader lets others keep is offered to them and not just
 removed, that it never comes back to its uploader, that the grace period lasts 30 days, that a photo
 which is withdrawn or out of time is hidden at once and then removed, which photo is rescued first,
-album order, the stand-in cover, what replies and lists say, and who may see or change what. The
-tests:
+that changing a limit puts no photo at risk and changes nobody's saves or albums, album order, the
+stand-in cover, what replies and lists say, and who may see or change what. The tests:
 - compare the server with a plain model, page by page, and its batches with a plain loop;
 - race its callers against each other and against the end of a grace period. Each race gets dozens
   of staggered starts, and most get 14 to 20 simulated orders too. That isn't every order;
 - send every route generated requests, and other members' ids, and check that no reply depends on
   another member's saves or albums. A new album's id does tell how many have been made in all, and
-  a holder who gives up a photo learns whether anyone kept it;
+  a holder who gives up a photo, or lowers their limit, learns whether anyone took it;
 - check that no route shows or counts a photo that's waiting to be removed, and that none does work
   for each of a photo's savers, except to offer it to them;
-- crash it as an account closes, close an account that's at every quota while others write, and run
-  a crowd of clients against two copies of it.
+- crash it as an account closes or a limit is lowered, do each of those with a full quota of photos
+  while others write, and run a crowd of clients against two copies of it.
 
 Closing an account is all or nothing, and other writes may have to wait up to 15 s for it.
 Withdrawing 20,000 photos took 2 s. Passing them on took 4 to 6 s when each had 5 other savers, 7 to
@@ -120,3 +145,7 @@ that long too. A close that needs over 15 s can fail with 503 on a busy server, 
 nothing. Deleting some of the photos first makes it shorter. A close or a large rescue that follows
 another may wait a minute for its turn. slow/popular.py, which the gate doesn't run, tries these
 with 100 savers.
+
+Lowering an inherit limit is all or nothing too, and can make others wait or fail in the same way.
+With 20,000 inherited photos it took 2 s when each had 5 other savers, and 3 to 4 s with 100 who had
+no room. Raising or removing a limit may be a large rescue.
