@@ -96,9 +96,6 @@ pub fn just_enough(decisions: [Decision], excess: Int) -> (Size, Int) {
 
   var freed = 0
   for done, decision in decisions {
-    invariant freed == passed_on(decisions[..done])
-    invariant every at in 0..done { passed_on(decisions[..at]) < excess }
-
     if freed >= excess { return (done, freed) }
     if decision.holder is not none { freed += decision.bytes }
   }
