@@ -42,8 +42,8 @@ Once it's listening, this has Ann leave, and her photo pass to Bo:
 
 If he has already inherited more, that passes photos on to other savers until he's within the limit,
 and they stay in his albums. One that nobody can take stays with him, as Harbor does here, so the
-reply has `"inherited_bytes":3000` and `"handed_over":0`. He then inherits nothing while he's over the
-limit, and can send it again later to have another try.
+reply has `"inherited_bytes":3000` and `"handed_over":0`. He then inherits nothing while he's over
+the limit, and can send it again later to have another try.
 
 **Two things have no limit,** so admit only members whom you trust with them:
 - What's in grace. A member can fill their allowance, have a friend save it all, give it up and

@@ -219,40 +219,44 @@ pub Migrations is db.Schema {
       "alter table account add inherited_bytes bigint not null default 0",
     ),
     // The database keeps this total itself, so it's right even while an older copy of the server
-    // is still handing photos over. An update may move thousands, so it's counted as a whole.
+    // is still handing photos over. A statement may write thousands, so it's counted as a whole.
     db.step(
       "count_inherited",
       """
         create function count_inherited() returns trigger language plpgsql as $$
         declare
+          changes refcursor;
           change record;
         begin
           if tg_op = 'INSERT' then
-            update account set inherited_bytes = inherited_bytes + new.bytes where id = new.holder_id;
+            open changes for select holder_id, sum(bytes) as bytes from new_photo
+              where holder_id is not null and uploader_id is null group by holder_id;
           elsif tg_op = 'DELETE' then
-            update account set inherited_bytes = inherited_bytes - old.bytes where id = old.holder_id;
+            open changes for select holder_id, -sum(bytes) as bytes from old_photo
+              where holder_id is not null and uploader_id is null group by holder_id;
           else
-            for change in
-              select holder_id, sum(bytes) as bytes
+            open changes for select holder_id, sum(bytes) as bytes
               from (
                 select holder_id, uploader_id, bytes from new_photo
                 union all select holder_id, uploader_id, -bytes from old_photo) moved
               where holder_id is not null and uploader_id is null
-              group by holder_id order by holder_id
-            loop
-              update account set inherited_bytes = inherited_bytes + change.bytes
-              where id = change.holder_id;
-            end loop;
+              group by holder_id order by holder_id;
           end if;
+
+          loop
+            fetch changes into change;
+            exit when not found;
+            update account set inherited_bytes = inherited_bytes + change.bytes
+            where id = change.holder_id;
+          end loop;
+          close changes;
           return null;
         end $$;
 
-        create trigger count_inherited_added after insert on photo for each row
-          when (new.holder_id is not null and new.uploader_id is null)
-          execute function count_inherited();
-        create trigger count_inherited_removed after delete on photo for each row
-          when (old.holder_id is not null and old.uploader_id is null)
-          execute function count_inherited();
+        create trigger count_inherited_added after insert on photo
+          referencing new table as new_photo for each statement execute function count_inherited();
+        create trigger count_inherited_removed after delete on photo
+          referencing old table as old_photo for each statement execute function count_inherited();
         create trigger count_inherited_moved after update on photo
           referencing old table as old_photo new table as new_photo for each statement
           execute function count_inherited();
