@@ -146,6 +146,7 @@ nothing. Deleting some of the photos first makes it shorter. A close or a large 
 another may wait a minute for its turn. slow/popular.py, which the gate doesn't run, tries these
 with 100 savers.
 
-Lowering an inherit limit is all or nothing too, and can make others wait or fail in the same way.
-With 20,000 inherited photos it took 2 s when each had 5 other savers, and 3 to 4 s with 100 who had
-no room. Raising or removing a limit may be a large rescue.
+Lowering an inherit limit is all or nothing too, and has the same waits and possible 503. With 20,000
+inherited photos it took 2 s when each had 5 other savers, and 3 to 4 s with 100 who had no room.
+Just after a large close, the first of those took 11 s. Raising or removing a limit may be a large
+rescue.
