@@ -1,11 +1,17 @@
 # Notes
 
 ## Open questions
-None.
+The ticket on correcting a size doesn't say what happens if the new size doesn't fit the holder.
+- **Should a correction that exceeds the holder's allowance be refused?** For now it is, with 409
+  `over_allowance`, since nobody may be charged beyond that (rule 2). The operator can raise the
+  allowance and send it again.
+- **Should one that exceeds only their inherit limit be accepted?** For now it is, and leaves them
+  over the limit. A limit governs handovers and rescues (rule 10), and the operator can't change it,
+  so a refusal would let a member keep a wrong size for good.
 
 ## Rules that must always hold
 1. Every photo that's kept is charged to exactly one account, or is in its grace period.
-2. Nobody is charged for more than their allowance, by an upload or by a handover.
+2. Nobody is charged for more than their allowance, by an upload, a handover or a corrected size.
 3. A photo passes to the earliest saver who is willing and has room, and never to anyone unwilling.
 4. A photo that its savers may keep isn't lost while one of them is willing and has room, or before
    its grace period ends.
@@ -18,6 +24,9 @@ None.
 10. No handover or rescue leaves its recipient holding more inherited bytes than their limit.
 11. Changing a limit never puts a photo at risk, and never changes anyone's albums or which photos
     they have saved.
+12. An account's `used_bytes` and `inherited_bytes` add up from the present sizes of the photos that
+    it holds.
+13. Correcting a size never changes anyone's albums or which photos they have saved.
 
 ## Other rules
 - A saver has room for a photo if it fits both their allowance and any inherit limit, after what
@@ -52,9 +61,13 @@ None.
 - The grace period is 30 days, and is for photos that found no holder. Once a photo has a new one,
   its other savers keep it with no deadline. "At risk" means in that period.
 - A photo in grace is handed over as soon as a saver is willing and has room, as after they delete a
-  photo, their allowance is raised, or their limit is raised, removed or has passed photos on. Those
-  closest to their deadline go first. So a member who frees room for an upload should first set a
-  limit, or stop being willing to hold the photos at risk.
+  photo, their allowance is raised, their limit is raised, removed or has passed photos on, or a
+  photo that they hold is made smaller. Those closest to their deadline go first. So a member who
+  frees room for an upload should first set a limit, or stop being willing to hold the photos at risk.
+- Correcting a size never takes a photo from its holder. A photo in grace can be given any size, and
+  keeps its deadline, unless it now fits a willing saver. The earliest of those then gets it at once.
+- A retried upload or correction gets its first reply, with the size as it was then, and changes
+  nothing.
 - A rescue that's under way as the grace period ends may succeed or not. One that begins later can't.
 - A photo that's rescued and later given up again gets a new 30 days.
 - An album with no chosen cover, or whose cover has gone, shows its first photo. An empty one has none.
@@ -65,4 +78,5 @@ None.
   A name or a title has 1 to 200 characters, and a size, an allowance or an inherit limit is at most
   10^15 bytes. A limit may exceed the allowance.
 - The number of albums in the service isn't a secret, and a new album's id tells it.
-- The operator manages accounts, but has none, and can't browse photos or albums.
+- The operator manages accounts and corrects sizes, but has no account, and can't browse photos or
+  albums. A refused correction doesn't say who holds the photo.
