@@ -111,8 +111,8 @@ photos from that position on are to move up. The SQL that reads and moves them i
 **Checked by the database on every commit,** whichever route or job made it (src/database.stet):
 - A photo has one holder or a grace deadline, and never both.
 - An account's usage is the sum of the photos that it holds, and is within its allowance.
-- An account's inherited bytes never rise to more than its limit. The database keeps that total
-  itself, and that it's the right total is only tested.
+- Nobody is given a photo that leaves their inherited bytes over their limit. The database keeps
+  that total itself, and that it's the right total is only tested.
 - A photo only passes to a saver who is willing.
 - No photo is left in its grace period while a saver is willing and has room. If two writes overlap,
   this relies on both being serializable, as the server's are.

@@ -330,5 +330,29 @@ pub Migrations is db.Schema {
           or new.inherit_limit_bytes is null or new.inherited_bytes <= new.inherit_limit_bytes
         """,
     ),
+    // A corrected size may leave a photo's holder over their limit, so the rule now looks at
+    // whoever is given a photo. It waits for the commit, by when count_inherited has updated their
+    // total.
+    db_rules.drop("within_inherit_limit"),
+    db.step(
+      "inherits_within_limit",
+      """
+        create function refuse_over_limit() returns trigger language plpgsql as $$
+        begin
+          if exists (
+            select from account where id = new.holder_id and inherited_bytes > inherit_limit_bytes
+          ) then
+            raise sqlstate '23R01' using constraint = tg_name;
+          end if;
+          return null;
+        end $$;
+
+        create constraint trigger within_inherit_limit
+          after insert or update of holder_id, uploader_id on photo
+          deferrable initially deferred for each row
+          when (new.holder_id is not null and new.uploader_id is null)
+          execute function refuse_over_limit()
+        """,
+    ),
   ]
 }

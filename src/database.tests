@@ -105,6 +105,33 @@ test "the database refuses a handover that takes a saver past their limit, or fu
   })
 }
 
+test "the database lets an inherited photo grow past a limit, but lets in no other that way" {
+  with_server(() => {
+    (ann, bo) = (join("ann"), join("bo"))
+    (inherited, own) = (ann.upload(5), bo.upload(1))
+    bo.save(inherited, willing: true)
+    _ = ann.delete(inherited, "keep")
+    _ = bo.set_limit(5)
+
+    expect_refused("within_inherit_limit", "update photo set uploader_id = null where id = {own}")
+    expect_refused(
+      "within_inherit_limit",
+      """
+        with added as (
+            insert into photo (title, bytes, holder_id) values ('imported', 1, {bo.id}) returning id),
+          charged as (update account set used_bytes = used_bytes + 1 where id = {bo.id})
+        insert into save (member_id, photo_id, willing) select {bo.id}, id, true from added
+        """,
+    )
+
+    commit("""
+      with charged as (update account set used_bytes = used_bytes + 1 where id = {bo.id})
+      update photo set bytes = 6 where id = {inherited}
+      """)
+    expect bo.inherited() == 6
+  })
+}
+
 test "the database refuses to pass a photo to a saver who isn't willing" {
   with_server(() => {
     (ann, bo, cy) = (join("ann"), join("bo"), join("cy"))
