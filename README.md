@@ -59,6 +59,7 @@ the limit, and can send it again later to have another try.
 | `POST /accounts/:id/token` | | Get its token, which ends the last one |
 | `PUT /accounts/:id/allowance` | `allowance_bytes` | Change its allowance |
 | `GET /accounts` | | List the accounts and their usage |
+| `PUT /photos/:id/size` | `bytes` | Correct the size of any photo that's still kept. The reply has just its `id` and `bytes`. A size that its holder's allowance has no room for gets 409 `over_allowance` |
 
 | A member sends | With | To |
 |-|-|-|

@@ -75,10 +75,7 @@ pub fn accounts_for_operator(operator: Staff<Text>) -> sql.Writable<Accounts, sq
 
 pub type Photos {}
 
-Photos is tables.Shared {
-  name = "photo"
-  fixed = ["bytes"]
-}
+Photos is tables.Shared { name = "photo" }
 
 pub Photos is row_ids.Table {
   Key = Int
@@ -98,6 +95,12 @@ pub fn Member.held_photos(self) -> sql.Writable<Photos, sql.Everyone> {
 // they give it up, and they can't save it again after that, so it never comes back to them.
 pub fn Member.has_inherited(self) -> sql.Fragment<Photos> {
   "holder_id is not distinct from {@id} and uploader_id is null"
+}
+
+// Every photo that's still kept, as in `saved_photos`. It's for correcting a size, not for
+// browsing.
+pub fn photos_for_operator(_operator: Staff<Text>) -> sql.Writable<Photos, sql.Everyone> {
+  Photos.rows().where("grace_ends_at is null or grace_ends_at > now()")
 }
 
 // ## Saves

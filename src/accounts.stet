@@ -65,6 +65,17 @@ fn set_allowance(operator: Staff<Text>, edit tx: Tx, id: Int, new: NewAllowance)
   row.required(tx.find<Account>(accounts, id))
 }
 
+// Charges the account for a photo of theirs that has grown, or if `growth` is negative has shrunk.
+pub fn adjust_usage(edit tx: Tx, operator: Staff<Text>, id: Int, growth: Int) {
+  accounts = access.accounts_for_operator(operator)
+  account = row.required(tx.find<Account>(accounts, id))
+  if growth > account.allowance_bytes - account.used_bytes {
+    fail error.conflict("that size doesn't fit in its holder's allowance", code: "over_allowance")
+  }
+
+  tx.must_change("update {accounts} set used_bytes = used_bytes + {growth} where id = {id}")
+}
+
 // The account's last token stops working.
 fn replace_token(operator: Staff<Text>, edit tx: Tx, id: Int) -> http.Response {
   token = auth.new_token()

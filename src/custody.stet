@@ -133,7 +133,7 @@ fn remove_photo(_owner: Text, edit tx: Tx, id: Str) {
 }
 
 // Hands over those of these photos in grace that someone can take, in order. Returns how many.
-fn find_holders(edit tx: Tx, photo_ids: [Int]) -> Int {
+pub fn find_holders(edit tx: Tx, photo_ids: [Int]) -> Int {
   var handed_over = 0
   for batch in photo_ids.chunks(batch_size) {
     offers = load_offers(edit tx, batch)

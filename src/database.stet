@@ -354,5 +354,18 @@ pub Migrations is db.Schema {
           execute function refuse_over_limit()
         """,
     ),
+    // A photo in grace that only grows can't have come to fit anyone, so its savers needn't be
+    // read.
+    db.step(
+      "growth_strands_nothing",
+      """
+        drop trigger no_photo_stranded on photo;
+        create constraint trigger no_photo_stranded after update on photo
+          deferrable initially deferred for each row
+          when (new.holder_id is null
+            and (new.bytes < old.bytes or new.grace_ends_at is distinct from old.grace_ends_at))
+          execute function refuse_stranded()
+        """,
+    ),
   ]
 }

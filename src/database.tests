@@ -23,6 +23,7 @@ test "the database refuses a write that would break a rule about charges" {
     expect_refused("within_allowance", "update account set allowance_bytes = 4")
     expect_refused("charges_add_up", "update account set used_bytes = 4")
     expect_refused("charges_add_up", "delete from photo")
+    expect_refused("charges_add_up", "update photo set bytes = 4")
     expect_refused("held_or_in_grace", "update photo set holder_id = null, uploader_id = null")
     expect_refused("held_or_in_grace", "update photo set grace_ends_at = now()")
     expect_refused("holder_has_saved", "delete from save")
@@ -45,6 +46,9 @@ test "the database refuses to leave a photo in grace that a saver could hold" {
       with gone as (delete from photo where id = {own})
       update account set used_bytes = 0 where id = {cramped.id}
       """)
+
+    // The photo shrinks by just enough.
+    expect_refused(rule, "update photo set bytes = 4 where id = {photo}")
 
     // Someone with room becomes a willing saver, in either way.
     expect_refused(rule, "update save set willing = true where member_id = {unwilling.id}")

@@ -7,6 +7,8 @@
 //   refuses it, going by a total that the database keeps itself.
 // - Changing a limit puts a photo at risk, or changes anyone's saves or albums.
 //   custody.pass_on_inherited only changes a photo's holder, and only once it has found the next.
+// - Correcting a photo's size changes anyone's saves or albums. photos.correct_size writes only the
+//   size and the charge, and rescues what then fits.
 // - An account's usage isn't the sum of the photos it holds. The rule charges_add_up refuses it.
 // - A photo is neither charged to one account nor in its grace period, or is both. The constraint
 //   held_or_in_grace refuses it.
@@ -14,8 +16,8 @@
 //   that a batch reads enough savers for it. batches.tests tests the statements around it. A rescue
 //   reads just the one saver, since the next rule leaves no other who could take the photo.
 // - A photo is lost though a saver could hold it. Whatever gives an account room, or makes it
-//   willing, has to call custody.rescue_for. The rule no_photo_stranded refuses a commit that
-//   forgot to.
+//   willing, has to call custody.rescue_for, and whatever shrinks a photo in grace has to call
+//   custody.find_holders. The rule no_photo_stranded refuses a commit that forgot to.
 // - A photo passes to someone who isn't willing to hold it. The rule holder_is_willing refuses it.
 // - A photo that has savers goes before its grace period ends, or comes back afterward. The rules
 //   not_removed_early, grace_not_shortened and not_rescued_late refuse it.

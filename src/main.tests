@@ -105,8 +105,8 @@ fn set_up_member(name: Str) -> Customer {
   Customer {
     people: [member.client],
     staff: [operator()],
-    staff_only: ["/accounts/*"],
-    refused: [(operator(), "/* except /accounts/* /healthz")],
+    staff_only: ["/accounts/*", "/photos/:id/size"],
+    refused: [(operator(), "/* except /accounts/* /photos/:id/size /healthz")],
   }
 }
 
@@ -145,7 +145,7 @@ test "no generated request breaks one of the database's rules, or gets a 500" {
 
 // 100 fans, who have negative ids and no room, save each new photo. A transaction fails once it has
 // read or deleted 50 of their saves, unless it has photos to offer them: it has put one in grace,
-// or set a limit below what the member has inherited.
+// made one in grace smaller, or set a limit below what the member has inherited.
 const add_fans: Sql = """
   do $all$ begin
   insert into account (id, name, allowance_bytes) select -n, 'fan', 0 from generate_series(1, 100) n;
@@ -179,7 +179,8 @@ const add_fans: Sql = """
     return null;
   end $$;
   create trigger excuse after update on photo for each row
-    when (old.holder_id is not null and new.grace_ends_at > now()) execute function excuse();
+    when ((old.holder_id is not null or new.bytes < old.bytes) and new.grace_ends_at > now())
+    execute function excuse();
   create trigger excuse after update of inherit_limit_bytes on account for each row
     when (new.inherit_limit_bytes < new.inherited_bytes) execute function excuse();
   end $all$

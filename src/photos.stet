@@ -3,7 +3,7 @@ import error
 import json { Json }
 import sql { Row }
 import server/db { Page, Tx }
-import server/http { Created }
+import server/http { Created, Staff }
 import server/row
 import server/row_ids { Id }
 import server/verbs { Verbs }
@@ -18,8 +18,11 @@ pub fn add_routes(edit router: http.Router<Text>) {
   router.query("GET /photos/:id", show_photo)
   router.change("POST /photos", upload)
 
-  // The room that this frees may rescue thousands of smaller photos.
-  router.with(custody.handover_options, slow => slow.change("DELETE /photos/:id", delete_photo))
+  // The room that these free may rescue thousands of smaller photos.
+  router.with(custody.handover_options, slow => {
+    slow.change("DELETE /photos/:id", delete_photo)
+    slow.change("PUT /photos/:id/size", correct_size)
+  })
 }
 
 data Photo is Json, Row { id: Id<Photos>, title: Text, bytes: Int, uploader_id: Int? }
@@ -64,4 +67,25 @@ fn delete_photo(member: Member, edit tx: Tx, id: Int, choice: Choice) -> Outcome
   outcome = custody.give_up(edit tx, member, [photo], choice.others)
   custody.rescue_for(edit tx, member.id)
   outcome
+}
+
+data NewSize is Json { bytes: PhotoSize }
+data SizeReply is Json { id: Int, bytes: Int }
+data Charge is Row { bytes: PhotoSize, holder_id: Int? }
+
+// A photo never leaves its holder by this, even if it takes them over their inherit limit.
+fn correct_size(operator: Staff<Text>, edit tx: Tx, id: Int, new: NewSize) -> SizeReply {
+  photos = access.photos_for_operator(operator)
+  before = error.found(tx.one<Charge>("select bytes, holder_id from {photos} where id = {id}"))
+  growth = new.bytes - before.bytes
+  tx.must_change("update {photos} set bytes = {new.bytes} where id = {id}")
+
+  if before.holder_id is some(holder) {
+    accounts.adjust_usage(edit tx, operator, holder, growth)
+    if growth < 0 { custody.rescue_for(edit tx, holder) }
+  } else if growth < 0 {
+    _ = custody.find_holders(edit tx, [id])
+  }
+
+  SizeReply { id, bytes: new.bytes }
 }

@@ -80,6 +80,10 @@ pub fn Person.try_upload(self, bytes: Int) -> Reply {
 
 pub fn Person.upload(self, bytes: Int) -> Int { @try_upload(bytes).int_at("id") }
 
+pub fn set_size(photo: Int, bytes: Int) -> Reply {
+  operator().put("/photos/{photo}/size", json.object().put("bytes", bytes).finish())
+}
+
 // One integer field from each item of a list in a reply.
 pub fn column(reply: Reply, list: Str, field: Str) -> List<Int> {
   List.filled_by(reply.int_at("{list}.size"), at => reply.int_at("{list}.{at}.{field}"))
