@@ -4,7 +4,7 @@ import json { Json }
 import keys { KeyChecks, Keys }
 import random
 import server/scenarios { Reply, day, move_clock }
-import ./scene { Person, join, test_keys, with_server }
+import ./scene { Person, join, set_size, test_keys, with_server }
 
 with scenarios
 with Keys, KeyChecks = test_keys()
@@ -415,7 +415,8 @@ fn bequeath(edit model: Model, people: [Person], edit rng: random.Rng) {
   delete(edit model, at, line[0], people, others_keep: true)
 }
 
-// What the members see that no change of a limit may alter, and what it may only take from.
+// What the members see that no change of a limit or a size may alter, and what it may only take
+// from.
 fn saves_and_risks(model: Model, people: [Person]) -> (List<List<Int>>, Set<Int>) {
   var saves = List<List<Int>>(), at_risk = Set<Int>()
   for person in people {
@@ -464,4 +465,71 @@ test "the server agrees with the model when members limit what they inherit" {
 
     expect passed_on >= 5  // Or else these steps would test little.
   })
+}
+
+// Returns the reply's status. Half the time it picks a photo in grace, if there is one.
+fn correct_size(edit model: Model, edit rng: random.Rng) -> Int {
+  any_photo = rng.below(model.photos.size)
+  in_grace =
+    List.filled_by(model.photos.size, at => at).filter(at => model.photos[at].holder is none)
+  at = if rng.below(2) > 0 { rng.choice(in_grace) else any_photo } else { any_photo }
+  photo = copy model.photos[at]
+  bytes = 1 + rng.below(if rng.below(2) > 0 { photo.bytes.ceil_div(2) } else { 14 })
+  fits = if photo.holder is some(who) { bytes - photo.bytes <= model.room(who) } else { true }
+  status = set_size(photo.id, bytes).status()
+  expect status == if fits { 200 } else { 409 }
+  if fits { model.photos[at].bytes = bytes }
+  status
+}
+
+test "the server agrees with the model when the operator corrects sizes" {
+  set_time_limit(5m)
+  var rng = random.new(each(0..4))
+  with_server(() => {
+    var model = Model { allowances: [6, 8, 10, 12] }, refused = 0, rescued = 0
+    var people = model.allowances.map(allowance => join("someone", allowance))
+    for who, person in people {
+      add_album(edit model, who, person)
+      _ = change_limit(edit model, who, person, 2)  // So that photos often wait in grace.
+    }
+
+    for step in 0..120 {
+      model.step = step
+      match rng.below(10) {
+        0..=2 => bequeath(edit model, people, edit rng)
+        3 | 4 => {
+          who = rng.below(people.size)
+          _ = change_limit(edit model, who, people[who], model.inherited(who) + 1)
+        }
+        5..=8 if not model.photos.is_empty() => {
+          (saves, at_risk) = saves_and_risks(model, people)
+          if correct_size(edit model, edit rng) == 409 { refused += 1 }
+
+          // The harms, which don't go by the model's answers.
+          (saves_after, at_risk_after) = saves_and_risks(model, people)
+          expect saves_after == saves and at_risk.has_all(at_risk_after)
+          for person in people { expect_charges_add_up(person) }
+          rescued += at_risk.size - at_risk_after.size
+        }
+        else => take_step(edit model, edit people, edit rng)
+      }
+
+      model.settle()
+      for who, person in people { compare_holdings(model, who, person) }
+      if step % 10 == 0 {
+        compare_pages(model, rng.below(people.size), people, edit rng)
+      }
+    }
+
+    expect refused >= 2 and rescued >= 2  // Or else these steps would test little.
+  })
+}
+
+fn expect_charges_add_up(person: Person) {
+  held = read_list<Saved>(person, "/saved?", 100).filter(photo => photo.status == "charged_to_you")
+  account = person.client.get("/me")
+  expect held.sum(photo => photo.bytes) == account.int_at("used_bytes")
+  expect held.filter(photo => photo.inherited).sum(photo => photo.bytes)
+    == account.int_at("inherited_bytes")
+  expect account.int_at("used_bytes") <= account.int_at("allowance_bytes")
 }
