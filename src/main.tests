@@ -6,7 +6,9 @@ import server/request_search
 import server/scenarios
 import server/test_db
 import ./database
-import ./scene { hold_up_removal, join, operator, test_keys, with_server, with_server_after }
+import ./scene {
+  hold_up_removal, join, operator, set_size, test_keys, with_server, with_server_after,
+}
 
 with scenarios
 with Keys, KeyChecks = test_keys()
@@ -69,6 +71,22 @@ test "whatever fails, a limit is set and photos passed on and rescued together o
       expect reply.end is not :status(200)
       expect statuses == ["charged_to_you", "at_risk"]
       expect bo.inherited() == 5 and cy.inherited() == 0
+    }
+  })
+}
+
+test "whatever fails, a size is corrected and its room rescues a photo together or not at all" {
+  set_time_limit(5m)
+  with_server(() => {
+    (ann, bo) = (join("ann"), join("bo", 5))
+    (own, waiting) = (bo.upload(5), ann.upload(2))
+    bo.save(waiting, willing: true)
+    _ = ann.close("keep")
+
+    reply = simulate(() => set_size(own, 1))
+    after = (bo.client.get("/saved/{own}").int_at("bytes"), bo.used(), bo.status_of(waiting))
+    if after != (1, 3, "charged_to_you") {
+      expect reply.end is not :status(200) and after == (5, 5, "at_risk")
     }
   })
 }

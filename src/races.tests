@@ -5,7 +5,7 @@ import tasks
 import time
 import server/scenarios { checkpoint, move_clock, set_peer, wait }
 import server/test_db
-import ./scene { join, test_keys, with_server }
+import ./scene { join, set_size, test_keys, with_server }
 
 with scenarios
 with Keys, KeyChecks = test_keys()
@@ -195,6 +195,63 @@ test "a photo stays, or passes in time, if a limit is lowered just as the next s
     expect (closed.int_at("in_grace"), bo.status_of(photo))
       == if is_passed_on { (1, "at_risk") } else { (0, "charged_to_you") }
     is_passed_on
+  })
+}
+
+test "a larger size and an upload can't both have the same room" {
+  set_time_limit(5m)
+  try_each_start(start => {
+    ann = join("ann", 10)
+    photo = ann.upload(5)
+
+    (corrected, upload) = race(start, () => set_size(photo, 10), () => ann.try_upload(4))
+    expect (corrected.status(), upload.status(), ann.used()) is (200, 409, 10) | (409, 201, 9)
+    corrected.status() == 200
+  })
+}
+
+test "a photo isn't left at risk if it comes to fit its saver just as its holder leaves" {
+  set_time_limit(5m)
+  try_each_start(start => {
+    (ann, bo) = (join("ann"), join("bo", 4))
+    photo = ann.upload(5)
+    bo.save(photo, willing: true)
+
+    (deleted, corrected) = race(start, () => ann.delete(photo, "keep"), () => set_size(photo, 4))
+    expect (deleted.status(), corrected.status()) == (200, 200)
+    expect ann.used() == 0 and bo.used() == 4 and bo.inherited() == 4
+    deleted.int_at("in_grace") == 1
+  })
+}
+
+test "a photo that grows just as it's handed over doesn't take its saver past their allowance" {
+  set_time_limit(5m)
+  try_each_start(start => {
+    (ann, bo) = (join("ann"), join("bo", 5))
+    photo = ann.upload(5)
+    bo.save(photo, willing: true)
+
+    (deleted, corrected) = race(start, () => ann.delete(photo, "keep"), () => set_size(photo, 6))
+    expect (deleted.int_at("handed_over"), corrected.status(), bo.used()) is (1, 409, 5)
+      | (0, 200, 0)
+    expect ann.used() == 0
+    corrected.status() == 409
+  })
+}
+
+test "a photo that's given two sizes at once is charged at the one that it ends up with" {
+  set_time_limit(5m)
+  try_each_start(start => {
+    (ann, bo) = (join("ann"), join("bo"))
+    photo = ann.upload(5)
+    bo.save(photo, willing: true)
+    _ = ann.delete(photo, "keep")
+
+    (smaller, larger) = race(start, () => set_size(photo, 2), () => set_size(photo, 9))
+    expect (smaller.int_at("bytes"), larger.int_at("bytes")) == (2, 9)
+    bytes = bo.client.get("/saved/{photo}").int_at("bytes")
+    expect (bytes, bo.used(), bo.inherited()) is (2, 2, 2) | (9, 9, 9)
+    bytes == 9
   })
 }
 

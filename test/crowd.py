@@ -15,6 +15,9 @@ BROKEN = {
           and bytes + (select coalesce(sum(bytes), 0) from photo where holder_id = account.id)
             <= allowance_bytes
           and (inherit_limit_bytes is null or bytes + inherited_bytes <= inherit_limit_bytes)""",
+    "an account's used bytes aren't the sum of its photos": """
+        select id from account
+        where used_bytes <> (select coalesce(sum(bytes), 0) from photo where holder_id = account.id)""",
     "an account's inherited bytes aren't the sum of its inherited photos": """
         select id from account where inherited_bytes <> (
           select coalesce(sum(bytes), 0) from photo
@@ -121,6 +124,13 @@ def check_rules():
         assert (ids := sql(query)) == "", (rule, ids)
 
 
+def check_rules_during(plays):
+    while not all(play.done() for play in plays):
+        check_rules()
+        time.sleep(0.1)
+    check_rules()
+
+
 def push_photos_around(pool):
     """Four new members have saved the same photos, and all keep passing them to each other."""
     members, leaver = [Member(seed, []) for seed in range(4)], join("leaver", 12)
@@ -137,15 +147,41 @@ def push_photos_around(pool):
     check_rules()
 
 
+def correct_sizes(pool):
+    """Four new members inherit and pass on the same photos while the operator changes their sizes.
+    That may take a member over their limit, so it's kept apart from the steps that check limits."""
+    members, leaver = [Member(seed, []) for seed in range(4)], join("leaver", 24)
+    body = {"title": "x", "bytes": 2}
+    photos = [call(leaver, "POST", "/photos", body, 201, quiet=True)["id"] for _ in range(12)]
+    for member in members:
+        for photo in photos:
+            member.save(photo, True)
+
+    def play(member):
+        accepted = 0
+        for step in range(60):
+            photo, size = member.random.choice(photos), {"bytes": member.random.randint(1, 6)}
+            accepted += bool(member.send("PUT", f"/photos/{photo}/size", size, [200, 409], ADMIN))
+            if step % 4 == 0:
+                member.change_limit(member.random.choice([None, 2, 5]))
+            saved = member.send("GET", "/saved", None, [200])["items"]
+            assert [photo["id"] for photo in saved] == photos[::-1], saved
+        return accepted
+
+    plays = [pool.submit(play, member) for member in members]
+    call(leaver, "DELETE", "/me?others=keep", quiet=True)
+    check_rules_during(plays)
+    accepted = sum(each.result() for each in plays)
+    print({"sizes corrected": accepted})
+    assert 0 < accepted < 4 * 60
+
+
 with running_server(), running_server(PORT + 1), ThreadPoolExecutor(MEMBERS) as pool:
     uploads = [0]
     plays = [pool.submit(Member(seed, uploads).play) for seed in range(MEMBERS)]
-    while not all(play.done() for play in plays):
-        check_rules()
-        time.sleep(0.1)
-
+    check_rules_during(plays)
     tally = sum((play.result() for play in plays), collections.Counter())
-    check_rules()
     print(dict(tally))
     assert all(tally[end] > 0 for end in ["handed_over", "in_grace", "removed"]), tally
     push_photos_around(pool)
+    correct_sizes(pool)
