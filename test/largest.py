@@ -1,6 +1,7 @@
 #!/usr/bin/env python3
 """Runs the built server with an account that's at every quota, and closes it under load. Then
-an heir with a full quota of inherited photos lowers their limit."""
+an heir with a full quota of inherited photos lowers their limit, and a corrected size rescues as
+many."""
 import contextlib, threading
 
 from support import ADMIN, call, join, running_server, sql
@@ -125,6 +126,41 @@ def lower_limit_under_load():
     assert call(heir, "DELETE", "/me/inherit-limit")["inherited_bytes"] == 8000
 
 
+def set_size(photo, size):
+    assert call(ADMIN, "PUT", f"/photos/{photo}/size", {"bytes": size}) == {"id": photo, "bytes": size}
+
+
+def correct_sizes_under_load():
+    """One photo fills a member's allowance, and the rest of their quota of saves waits in grace."""
+    member = join("member", 10**15)
+    account = call(member, "GET", "/me", quiet=True)["id"]
+    own = call(member, "POST", "/photos", {"title": "x", "bytes": 1}, 201)["id"]
+    set_size(own, 10**15)
+    sql(f"""
+        insert into photo (title, bytes, grace_ends_at)
+          select repeat('📷', 200), 1, now() + '1 day' from generate_series(2, {PHOTOS});
+        insert into save (member_id, photo_id, willing) select {account}, id, true from photo where id > {own};
+        analyze account, photo, save, album, entry""")
+
+    with while_writing([account], 10**15):
+        set_size(own, 1)
+    rescuer = call(member, "GET", "/me")
+    assert (rescuer["used_bytes"], rescuer["inherited_bytes"]) == (PHOTOS, PHOTOS - 1), rescuer
+
+
+def shrink_popular_photo():
+    """Every fan has saved a photo in grace, and only the last in line has room for a byte."""
+    photo = int(sql("insert into photo (title, bytes, grace_ends_at) values ('x', 3, now() + '1 day') returning id"))
+    last = sql("select max(id) from account where name = 'fan'")
+    sql(f"""
+        insert into save (member_id, photo_id, willing)
+          select id, {photo}, true from account where name = 'fan' order by id;
+        update account set allowance_bytes = 1 where id = {last}""")
+    for size, holder in [(10**15, ""), (2, ""), (1, last)]:
+        set_size(photo, size)
+        assert sql(f"select holder_id from photo where id = {photo}") == holder
+
+
 with running_server():
     ann, heirs = join("ann", 10**15), [join("heir", 3000) for _ in range(HEIRS)]
     fill()
@@ -133,3 +169,5 @@ with running_server():
     close_under_load(ann, heirs)
     close_as_heir(heirs[0])
     lower_limit_under_load()
+    correct_sizes_under_load()
+    shrink_popular_photo()
