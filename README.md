@@ -45,6 +45,14 @@ and they stay in his albums. One that nobody can take stays with him, as Harbor 
 reply has `"inherited_bytes":3000` and `"handed_over":0`. He then inherits nothing while he's over
 the limit, and can send it again later to have another try.
 
+**To correct a photo's size,** the operator sends the right one:
+
+    api $ADMIN_TOKEN PUT /photos/1/size --json '{"bytes": 2500}'
+
+Its holder is then charged for that, and keeps the photo. A smaller size at once rescues whatever
+then fits, which may be the photo itself if it's at risk. A larger one has to fit its holder's
+allowance, so raise that first if need be. It may leave them over their inherit limit.
+
 **Two things have no limit,** so admit only members whom you trust with them:
 - What's in grace. A member can fill their allowance, have a friend save it all, give it up and
   start again, and nobody is charged for those photos for 30 days.
@@ -103,7 +111,8 @@ holders, and no sooner unless the batch has run out.
 Those proofs stop at the SQL. That it reads those savers and their present room under both allowance
 and limit, takes the photos in the right order, carries the excess from batch to batch and saves the
 choice, is only tested. A rescue reads just the saver who has gained room or become willing, and
-relies on the database's check below that no other could take the photo.
+relies on the database's check below that no other could take the photo. A photo in grace that's made
+smaller is offered to all its savers, as in a handover.
 
 **Proved,** of the function that places a photo in an album (src/albums.stet), if it's given the
 other photos in order: it accepts just the positions from 1 to one past the end, and exactly the
@@ -126,8 +135,8 @@ photos from that position on are to move up. The SQL that reads and moves them i
 **Only tested:** that a photo which its uploader lets others keep is offered to them and not just
 removed, that it never comes back to its uploader, that the grace period lasts 30 days, that a photo
 which is withdrawn or out of time is hidden at once and then removed, which photo is rescued first,
-that changing a limit puts no photo at risk and changes nobody's saves or albums, album order, the
-stand-in cover, what replies and lists say, and who may see or change what. The tests:
+that changing a limit or a size puts no photo at risk and changes nobody's saves or albums, album
+order, the stand-in cover, what replies and lists say, and who may see or change what. The tests:
 - compare the server with a plain model, page by page, and its batches with a plain loop;
 - race its callers against each other and against the end of a grace period. Each race gets dozens
   of staggered starts, and most get 14 to 20 simulated orders too. That isn't every order;
@@ -136,8 +145,8 @@ stand-in cover, what replies and lists say, and who may see or change what. The 
   a holder who gives up a photo, or lowers their limit, learns whether anyone took it;
 - check that no route shows or counts a photo that's waiting to be removed, and that none does work
   for each of a photo's savers, except to offer it to them;
-- crash it as an account closes or a limit is lowered, do each of those with a full quota of photos
-  while others write, and run a crowd of clients against two copies of it.
+- crash it as an account closes, a limit is lowered or a size is corrected, do each of those with a
+  full quota of photos while others write, and run a crowd of clients against two copies of it.
 
 Closing an account is all or nothing, and other writes may have to wait up to 15 s for it.
 Withdrawing 20,000 photos took 2 s. Passing them on took 4 to 6 s when each had 5 other savers, 7 to
@@ -150,4 +159,4 @@ with 100 savers.
 Lowering an inherit limit is all or nothing too, and has the same waits and possible 503. With 20,000
 inherited photos it took 2 s when each had 5 other savers, and 3 to 4 s with 100 who had no room.
 Just after a large close, the first of those took 11 s. Raising or removing a limit may be a large
-rescue.
+rescue, and so may making a photo smaller, which took 2 s to rescue 20,000.
