@@ -96,27 +96,22 @@ as `after`. A failure has an `error` and often a `code`. A write may carry an `I
 that it's safe to retry.
 
 ## How sure it is
-**Proved,** of the function that chooses new holders (src/succession.stet), for any photos, willing
-savers and room that it's given:
-- Each photo in turn goes to the earliest of its willing savers who still has room. It's left
-  without a holder only if none has.
-- Nobody is given more in all than they had room for, or a photo that they didn't offer to hold.
-- For a batch of n photos, it's enough to give it each one's first n willing savers with room. It
-  picks the same holders as it would from all the savers, and it doesn't matter where a batch ends.
+**Proved,** of three functions that make choices, for whatever they're given:
+- **Who gets a photo** (src/succession.stet). Each photo in turn goes to the earliest of its willing
+  savers who still has room, and gets no holder only if none has. Nobody is given more in all than
+  they had room for, or a photo that they didn't offer to hold. Taking the photos in batches, and
+  looking at only the first n willing savers with room for a batch of n, picks the same holders.
+- **When a lowered limit stops passing photos on** (src/succession.stet). Within one batch, it stops
+  as soon as enough bytes have found new holders, and no sooner unless the batch has run out.
+- **Where a photo goes in an album** (src/albums.stet). Given the other photos in order, it accepts
+  just the positions from 1 to one past the end, and puts the photo after those before that position
+  and ahead of the rest.
 
-**Proved,** of the function that says when to stop passing photos on (src/succession.stet), for one
-batch and the excess over the limit that it's given: it stops as soon as enough bytes have found new
-holders, and no sooner unless the batch has run out.
-
-Those proofs stop at the SQL. That it reads those savers and their present room under both allowance
-and limit, takes the photos in the right order, carries the excess from batch to batch and saves the
-choice, is only tested. A rescue reads just the saver who has gained room or become willing, and
-relies on the database's check below that no other could take the photo. A photo in grace that's made
-smaller is offered to all its savers, as in a handover.
-
-**Proved,** of the function that places a photo in an album (src/albums.stet), if it's given the
-other photos in order: it accepts just the positions from 1 to one past the end, and exactly the
-photos from that position on are to move up. The SQL that reads and moves them is only tested.
+The code and SQL around those functions are only tested. They find the savers, their places in line
+and their room under both allowance and limit, put the photos in order, carry the room and the bytes
+still to free from one batch to the next, and save each choice. A rescue looks at just the saver who
+has gained room or become willing, and relies on the database's check below that no other could take
+the photo. A photo in grace that's made smaller is offered to all its savers, as in a handover.
 
 **Checked by the database on every commit,** whichever route or job made it (src/database.stet):
 - A photo has one holder or a grace deadline, and never both.
@@ -150,11 +145,12 @@ order, the stand-in cover, what replies and lists say, and who may see or change
 
 Closing an account is all or nothing, and other writes may have to wait up to 15 s for it.
 Withdrawing 20,000 photos took 2 s. Passing them on took 4 to 6 s when each had 5 other savers, 7 to
-10 s with 100, and 27 s with 450. Inherited photos are passed on even with `withdraw`, so they take
-that long too. A close that needs over 15 s can fail with 503 on a busy server, and then changes
-nothing. Deleting some of the photos first makes it shorter. A close or a large rescue that follows
-another may wait a minute for its turn. slow/popular.py, which the gate doesn't run, tries these
-with 100 savers.
+10 s with 100, and 27 s with 450. With 100 who all had room, out of 2,000 members, it took 20 to 32 s.
+Inherited photos are passed on even with `withdraw`, so they take that long too. A close that needs
+over 15 s can fail with 503, and then changes nothing. One member saving one of its photos every 2 s
+was enough for that, after a wait of two minutes. Deleting some of the photos first makes it shorter.
+A close or a large rescue that follows another may wait a minute for its turn. slow/popular.py, which
+the gate doesn't run, tries these with 100 savers who have no room.
 
 Lowering an inherit limit is all or nothing too, and has the same waits and possible 503. With 20,000
 inherited photos it took 2 s when each had 5 other savers, and 3 to 4 s with 100 who had no room.
