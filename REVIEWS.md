@@ -1,5 +1,59 @@
 # Reviews
 
+## 2027-01-09, second review, of 7ca602a
+**Two bugs,** both when a member's app sends several changes to one album at once. Neither lost any
+data. Both were seen on one copy of the server, with an empty database on Postgres 15 at its default
+settings. The first review's six gaps, below, are still for the owner to decide.
+
+### Bugs, worst first
+1. **Moving photos in an album over a few connections takes minutes, and some moves fail.**
+   - *Input:* Ann uploads 1,000 photos and adds each to one album. She sends 300 requests
+     `PUT /albums/:id/photos/:photo_id`, each for a different photo and with a random `position` from
+     1 to 1,000. Six are in flight at a time, as a browser would have. Another member uploads and
+     reads ten times a second.
+   - *Right answer:* 200 for each, in about the 3 s that the same requests take one at a time. Each is
+     valid in any order, and README.md warns of waits and 503 only around handovers and rescues.
+   - *What it did:* four runs took 14, 142, 161 and 173 s, and one move got 503 after 30 s. With two
+     in flight it took 25 s. With 32 it took 152 s, 97 moves got 503, and the other member's uploads
+     and `GET /me` waited up to 4 s. A run with 32 on a large database also gave three 500s. The log
+     has hundreds of deadlocks. Smaller albums show it too: 200 moves in an album of 200 took 39 s
+     with six in flight, against 0.7 s. Moving photos only to position 1 wasn't slow.
+2. **Filling an album over a few connections can make another member's uploads fail.**
+   - *Input:* Ann adds her 1,000 photos to a new album, each by `PUT /albums/:id/photos/:photo_id`
+     with `{}`, six in flight at a time. Cy, who has saved none of them, uploads a photo every 0.1 s.
+     Repeat it with a new album, since it showed in 2 of 10 runs, and in 1 of 10 with 16 in flight.
+   - *Right answer:* 200 for each of Ann's and 201 for each of Cy's, as in the other runs, which took
+     about 3 s. Both are within every limit, and nothing is being handed over.
+   - *What it did:* in the worse run, 390 of Ann's 1,000 requests and 5 of Cy's 20 got 503, with
+     `Retry-After: 1`. The album lacked just the photos that were refused. This isn't the server
+     holding off callers: the log has Postgres's error 53200, out of memory, in `CreatePredicateLock`.
+
+### For the owner to decide
+- **A retry doesn't always get its first reply.** A close that's retried with its key gets 409
+  `already_done` if the first is still running, and afterward the 401 that any bad token gets. So a
+  member whose reply was lost never learns how many photos were handed over or left at risk. A retried
+  upload gets 409 `already_done` once its photo has been removed, though NOTES.md says that it gets its
+  first reply. Nothing is done twice.
+
+### What else was tried, with nothing wrong found
+All of it over HTTP against Postgres. The rows for the large cases were made by SQL.
+- **A large service,** of 50,000 members, a million photos and 2.5 million saves. A close, a rescue and
+  a lowered limit with 20,000 photos each took under 3 s, and reads under 0.1 s. Handing 20,000 photos
+  to many different heirs took 3 to 9 s, there and among 5 to 200 members, and 6 s with 30 others writing.
+- **A failing database.** Four callers for 90 s, while 1,980 database connections were cut, often at
+  the reply to a commit, and Postgres was crashed four times. Each 5xx was retried by its key. The
+  totals added up, no upload was doubled, and no photo was stranded in grace.
+- **Upgrades** from 989f503 and 18e4ef4, with data, and then the old and new copies side by side. The
+  saves and totals were right. The first of those still tries to let an heir withdraw a photo, which the
+  database refused, so it answered 500.
+- **One member's requests in parallel,** 6 and 32 at a time: uploads, saves, covers, deletes, and the
+  operator's corrections. The limits on albums and their size held.
+- Eight closes of 5,000 photos at once, which all worked, in 34 s against 9 s in turn. A caller who
+  hangs up during a close. Deadlines that pass while the server is down. Altered and swapped page
+  cursors, a repeated or misspelled `others`, and a full album of titles that all need escaping.
+- The lack of a rate limit, which README.md names. Sending an inherit limit 32 at a time, with 20,000
+  inherited photos, held another member up by 0.2 s at most. A keyed save stored about 440 bytes.
+
 ## 2027-01-09, of 1c137f7
 **No bug found.** The gaps below are ones that README.md or NOTES.md names, and each was seen.
 
