@@ -1,5 +1,6 @@
 """What the scripts share: running the built server, calling it, and reading its database."""
-import contextlib, json, os, signal, subprocess, time, urllib.error, urllib.request
+import collections, contextlib, json, os, signal, subprocess, time, urllib.error, urllib.request
+from concurrent.futures import ThreadPoolExecutor
 
 ADMIN = "the operator's token for this script"
 PORT = int(os.environ["PORT"])
@@ -36,6 +37,48 @@ def join(name, allowance):
     body = {"name": name, "allowance_bytes": allowance}
     account = call(ADMIN, "POST", "/accounts", body, 201, quiet=True)["id"]
     return call(ADMIN, "POST", f"/accounts/{account}/token", status=201, quiet=True)["token"]
+
+
+def add_photos(token, count):
+    """Gives the member that many more uploads of a byte each, and returns their ids."""
+    member = call(token, "GET", "/me", quiet=True)["id"]
+    return [int(photo) for photo in sql(f"""
+        update account set used_bytes = used_bytes + {count} where id = {member};
+        with added as (
+          insert into photo (title, bytes, uploader_id, holder_id)
+            select 'x', 1, {member}, {member} from generate_series(1, {count}) returning id)
+        insert into save (member_id, photo_id, willing)
+          select {member}, id, true from added returning photo_id""").split()]
+
+
+def place_all(token, album, places, in_flight, ports=(PORT,)):
+    """Sends each photo's body, to the ports by turns. Returns how long that took."""
+    def place(photo):
+        path = f"/albums/{album}/photos/{photo}"
+        return send(token, "PUT", path, places[photo], ports[photo % len(ports)])[0]
+
+    began = time.time()
+    with ThreadPoolExecutor(in_flight) as pool:
+        statuses = collections.Counter(pool.map(place, places))
+    took = time.time() - began
+    print(f"{took:6.2f} s  {len(places)} photos placed, {in_flight} in flight", flush=True)
+    assert statuses == {200: len(places)}, statuses
+    return took
+
+
+def check_album(token, album, photos):
+    """The album has to have each of the photos once. Returns its cover."""
+    shown = call(token, "GET", f"/albums/{album}", quiet=True)
+    assert sorted(photo["id"] for photo in shown["photos"]) == photos
+    assert [photo["position"] for photo in shown["photos"]] == list(range(1, len(photos) + 1))
+    return shown["cover_photo_id"]
+
+
+def fill_album(token, photos, in_flight, ports=(PORT,)):
+    album = call(token, "POST", "/albums", {"title": "x"}, 201, quiet=True)["id"]
+    place_all(token, album, {photo: {} for photo in photos}, in_flight, ports)
+    check_album(token, album, photos)
+    return album
 
 
 def wait_until_up(port):
