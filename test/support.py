@@ -1,5 +1,5 @@
 """What the scripts share: running the built server, calling it, and reading its database."""
-import collections, contextlib, json, os, signal, subprocess, time, urllib.error, urllib.request
+import collections, contextlib, json, os, signal, subprocess, threading, time, urllib.error, urllib.request
 from concurrent.futures import ThreadPoolExecutor
 
 ADMIN = "the operator's token for this script"
@@ -79,6 +79,27 @@ def fill_album(token, photos, in_flight, ports=(PORT,)):
     place_all(token, album, {photo: {} for photo in photos}, in_flight, ports)
     check_album(token, album, photos)
     return album
+
+
+@contextlib.contextmanager
+def meanwhile(actions, pause):
+    """Repeats each action in a thread of its own. Yields a list of how long each call took."""
+    done, times = threading.Event(), []
+
+    def repeat(action):
+        while not done.wait(pause):
+            began = time.time()
+            action()
+            times.append(time.time() - began)
+
+    with ThreadPoolExecutor(len(actions)) as pool:
+        repeats = [pool.submit(repeat, action) for action in actions]
+        try:
+            yield times
+        finally:
+            done.set()
+        for each in repeats:
+            each.result()
 
 
 def wait_until_up(port):
