@@ -1,0 +1,42 @@
+#!/usr/bin/env python3
+"""Closes a full account whose photos each have 100 savers with room, while another member saves them.
+
+It takes a few minutes, so the gate doesn't run it. After `stet build`:
+
+    DATA=$(mktemp -d) PORT=8090 PROGRAM=tmp/main kit/bin/with-database slow/leaving.py
+"""
+import pathlib, sys
+
+sys.path.append(str(pathlib.Path(__file__).parent.parent / "test"))
+from support import add_photos, call, join, meanwhile, running_server, send, sql
+
+PHOTOS, SAVERS, MEMBERS = 20_000, 100, 2000
+
+
+def add_savers():
+    """Each photo gets its savers from among the members, who each come first for a few."""
+    sql(f"""
+        insert into account (name, allowance_bytes) select 'fan', 1000000 from generate_series(1, {MEMBERS});
+        insert into save (member_id, photo_id, willing)
+          select (select min(id) from account where name = 'fan') + (photo.id * 7 + place * 19) % {MEMBERS},
+            photo.id, true
+          from generate_series(1, {SAVERS}) place, photo order by place, photo.id;
+        analyze account, photo, save, album, entry""")
+
+
+def leave(ann, cy, photos):
+    def save():
+        status, reply = send(cy, "PUT", f"/saved/{photos.pop()}", {"willing": True})
+        assert status in [200, 404], (status, reply)
+
+    with meanwhile([save], 2) as times:
+        outcome = call(ann, "DELETE", "/me?others=keep")
+    print(f"{max(times):6.2f} s  the longest save")
+    assert outcome == {"handed_over": PHOTOS, "in_grace": 0, "removed": 0}, outcome
+
+
+with running_server():
+    ann, cy = join("ann", PHOTOS), join("cy", PHOTOS)
+    photos = add_photos(ann, PHOTOS)
+    add_savers()
+    leave(ann, cy, photos)
