@@ -36,8 +36,9 @@ pub fn commit(statement: sql.Statement) {
   }
 }
 
+// It's more patient than the server, since a write may have to wait for a long handover.
 pub fn with_token(name: Str, token: Str) -> TestClient {
-  as_user(name).with_header("authorization", "Bearer {token}")
+  as_user(name).with_header("authorization", "Bearer {token}").with_timeout(15m)
 }
 
 pub fn operator() -> TestClient { with_token("operator", admin_token) }
