@@ -5,7 +5,7 @@ import tasks
 import time
 import server/scenarios { checkpoint, move_clock, set_peer, wait }
 import server/test_db
-import ./scene { join, set_size, test_keys, with_server }
+import ./scene { Person, join, set_size, test_keys, with_server }
 
 with scenarios
 with Keys, KeyChecks = test_keys()
@@ -308,6 +308,44 @@ test "a photo doesn't linger in grace if its last saver drops it just as its hol
   })
 }
 
+test "a photo doesn't linger in grace if its last two savers drop it at once" {
+  set_time_limit(5m)
+  try_each_start(start => {
+    (ann, bo, cy) = (join("ann"), join("bo"), join("cy"))
+    photo = ann.upload(5)
+    for saver in [bo, cy] { saver.save(photo, willing: false) }
+    _ = ann.delete(photo, "keep")
+
+    ((his, his_end), (hers, her_end)) = race(
+      start,
+      () => (bo.client.delete("/saved/{photo}"), date()),
+      () => (cy.client.delete("/saved/{photo}"), date()),
+    )
+    expect (his.status(), hers.status()) == (204, 204) and not is_stored(photo)
+    his_end < her_end
+  })
+}
+
+test "two savers who become willing at once aren't both charged for a photo in grace" {
+  set_time_limit(5m)
+  try_each_start(start => {
+    (ann, bo, cy) = (join("ann"), join("bo"), join("cy"))
+    photo = ann.upload(5)
+    for saver in [bo, cy] { saver.save(photo, willing: false) }
+    _ = ann.delete(photo, "keep")
+
+    (his, hers) =
+      race(start, () => bo.try_save(photo, willing: true), () => cy.try_save(photo, willing: true))
+    expect (his.text_at("status"), hers.text_at("status"), bo.used(), cy.used()) is (
+      "charged_to_you",
+      "charged_to_another",
+      5,
+      0,
+    ) | ("charged_to_another", "charged_to_you", 0, 5)
+    bo.used() == 5
+  })
+}
+
 test "a save that's accepted just as the holder leaves keeps the photo" {
   set_time_limit(5m)
   try_each_start(start => {
@@ -350,10 +388,7 @@ test "a rescue that meets the end of the grace period keeps the photo or loses i
       album = bo.add_album([photo])
       _ = ann.delete(photo, "keep")
 
-      deadline = time.parse(bo.client.get("/saved/{photo}").text_at("grace_ends_at"))
-        else panic("it is in grace")
-      move_clock(deadline - date() - 30ms * step)
-      set_peer("sql", :slow(150ms))
+      deadline = slow_down_near_deadline(bo, photo, 30ms * step)
       (began, raised, ended) = (date(), bo.set_allowance(5), date())
       set_peer("sql", :ok)
       wait(3s)
@@ -369,6 +404,36 @@ test "a rescue that meets the end of the grace period keeps the photo or loses i
 
     expect outcomes.size == 2
   })
+}
+
+test "a photo that's put in an album as its grace period ends is added or not found" {
+  set_time_limit(5m)
+  with_server(() => {
+    var statuses = Set<Int>()
+    for step in -4..=40 {
+      (ann, bo) = (join("ann"), join("bo"))
+      (photo, album) = (ann.upload(5), bo.add_album([]))
+      bo.save(photo, willing: false)
+      _ = ann.delete(photo, "keep")
+
+      _ = slow_down_near_deadline(bo, photo, 30ms * step)
+      statuses.add(bo.place(album, photo).status())
+      set_peer("sql", :ok)
+      wait(3s)
+      expect bo.album(album) == ([], none) and not is_stored(photo)
+    }
+
+    expect statuses == Set.of([200, 404])
+  })
+}
+
+// Moves the clock to `ahead` of the end of the photo's grace period, and returns when that ends.
+fn slow_down_near_deadline(saver: Person, photo: Int, ahead: Duration) -> Moment {
+  deadline = time.parse(saver.client.get("/saved/{photo}").text_at("grace_ends_at"))
+    else panic("it is in grace")
+  move_clock(deadline - date() - ahead)
+  set_peer("sql", :slow(150ms))
+  deadline
 }
 
 fn date() -> Moment { Moment.from_ms(checkpoint().at) }
