@@ -9,3 +9,6 @@ limits src/main.stet
   only src/access may use server/tables
   only src/custody may use src/access.all_accounts, src/access.all_photos, src/access.all_saves
   nobody may use db.unchecked
+
+  // A turn is taken once, as the caller is admitted. Taking another later could deadlock.
+  only src/access may use src/turns.go_beside_others, src/turns.go_alone

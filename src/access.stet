@@ -11,6 +11,7 @@ import server/jobs_sql
 import server/row_ids
 import server/tables
 import server/verbs
+import ./turns { Alone }
 
 // ## Callers
 
@@ -35,18 +36,51 @@ pub fn sign_in(request: http.SignInRequest, admin_token: keys.Key) -> auth.SignI
   })
 }
 
-// A caller whose account is open in this request's transaction.
+// A caller whose account is open in this request's transaction. If that writes, it's their turn.
 pub check Member { pub readonly id: Int, owner: auth.Owner }
 
 pub Member is verbs.Caller<Text> {
   checks = ["member"]
 
   fn admit(take by: SignedIn<Text>, _given: (), edit tx: Tx) -> Member {
-    if by.role != Int(Role.member) { fail error.forbidden("the operator has no account") }
-    owner = by.owner()
-    id = tx.one<Int>("select id from {Accounts.readable(owner)}")
-      else fail error.new(401, code: "account_closed")
-    Member { id, owner }
+    owner = owner_of(by)
+    turns.go_beside_others(edit tx, owner)
+    find_member(edit tx, owner)
+  }
+}
+
+// A member whose request may pass photos on, and so runs alone.
+pub check Giver { pub readonly member: Member, pub readonly alone: Alone }
+
+pub Giver is verbs.Caller<Text> {
+  checks = ["member"]
+
+  fn admit(take by: SignedIn<Text>, _given: (), edit tx: Tx) -> Giver {
+    owner = owner_of(by)
+    alone = turns.go_alone(edit tx, owner)
+    Giver { member: find_member(edit tx, owner), alone }
+  }
+}
+
+fn owner_of(by: SignedIn<Text>) -> auth.Owner {
+  if by.role != Int(Role.member) { fail error.forbidden("the operator has no account") }
+  by.owner()
+}
+
+fn find_member(edit tx: Tx, take owner: auth.Owner) -> Member {
+  id = tx.one<Int>("select id from {Accounts.readable(owner)}")
+    else fail error.new(401, code: "account_closed")
+  Member { id, owner }
+}
+
+// The operator, in a request that changes an allowance or a size, and so runs alone.
+pub check Adjuster { pub readonly operator: Staff<Text>, pub readonly alone: Alone }
+
+pub Adjuster is verbs.Caller<Text> {
+  checks = []
+
+  fn admit(take by: Staff<Text>, _given: (), edit tx: Tx) -> Adjuster {
+    Adjuster { operator: by, alone: turns.go_alone(edit tx, none) }
   }
 }
 
@@ -99,7 +133,7 @@ pub fn Member.has_inherited(self) -> sql.Fragment<Photos> {
 
 // Every photo that's still kept, as in `saved_photos`. It's for correcting a size, not for
 // browsing.
-pub fn photos_for_operator(_operator: Staff<Text>) -> sql.Writable<Photos, sql.Everyone> {
+pub fn photos_for_operator(_adjuster: Adjuster) -> sql.Writable<Photos, sql.Everyone> {
   Photos.rows().where("grace_ends_at is null or grace_ends_at > now()")
 }
 

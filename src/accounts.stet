@@ -9,7 +9,7 @@ import server/http { Created, Staff }
 import server/row
 import server/row_ids { Id }
 import server/verbs { Verbs }
-import ./access { Accounts, Member }
+import ./access { Accounts, Adjuster, Giver, Member }
 import ./custody { Choice, Held, Outcome }
 import ./units { ByteCount, Name, Paging }
 
@@ -54,8 +54,8 @@ fn add_account(operator: Staff<Text>, edit tx: Tx, new: NewAccount) -> Created<A
 
 data NewAllowance is Json { allowance_bytes: ByteCount }
 
-fn set_allowance(operator: Staff<Text>, edit tx: Tx, id: Int, new: NewAllowance) -> Account {
-  accounts = access.accounts_for_operator(operator)
+fn set_allowance(adjuster: Adjuster, edit tx: Tx, id: Int, new: NewAllowance) -> Account {
+  accounts = access.accounts_for_operator(adjuster.operator)
   if new.allowance_bytes < error.found(tx.find<Account>(accounts, id)).used_bytes {
     fail error.conflict("the account already uses more than that", code: "allowance_in_use")
   }
@@ -66,8 +66,8 @@ fn set_allowance(operator: Staff<Text>, edit tx: Tx, id: Int, new: NewAllowance)
 }
 
 // Charges the account for a photo of theirs that has grown, or if `growth` is negative has shrunk.
-pub fn adjust_usage(edit tx: Tx, operator: Staff<Text>, id: Int, growth: Int) {
-  accounts = access.accounts_for_operator(operator)
+pub fn adjust_usage(edit tx: Tx, adjuster: Adjuster, id: Int, growth: Int) {
+  accounts = access.accounts_for_operator(adjuster.operator)
   account = row.required(tx.find<Account>(accounts, id))
   if growth > account.allowance_bytes - account.used_bytes {
     fail error.conflict("that size doesn't fit in its holder's allowance", code: "over_allowance")
@@ -102,19 +102,20 @@ fn show_own_account(member: Member, edit tx: Tx) -> Account {
 data NewLimit is Json { inherit_limit_bytes: ByteCount }
 data LimitReply is Json { account: Flat<Account>, handed_over: Int }
 
-fn set_inherit_limit(member: Member, edit tx: Tx, new: NewLimit) -> LimitReply {
-  change_limit(edit tx, member, new.inherit_limit_bytes)
+fn set_inherit_limit(giver: Giver, edit tx: Tx, new: NewLimit) -> LimitReply {
+  change_limit(edit tx, giver, new.inherit_limit_bytes)
 }
 
-fn remove_inherit_limit(member: Member, edit tx: Tx) -> LimitReply {
-  change_limit(edit tx, member, none)
+fn remove_inherit_limit(giver: Giver, edit tx: Tx) -> LimitReply {
+  change_limit(edit tx, giver, none)
 }
 
-fn change_limit(edit tx: Tx, member: Member, limit: Int?) -> LimitReply {
+fn change_limit(edit tx: Tx, giver: Giver, limit: Int?) -> LimitReply {
+  member = giver.member
   tx.must_change("update {member.account()} set inherit_limit_bytes = {limit}")
   var handed_over = 0
   if room_within_limit(edit tx, member) is some(room) and room < 0 {
-    handed_over = custody.pass_on_inherited(edit tx, member, excess: -room)
+    handed_over = custody.pass_on_inherited(edit tx, giver, excess: -room)
   }
 
   custody.rescue_for(edit tx, member.id)
@@ -122,9 +123,10 @@ fn change_limit(edit tx: Tx, member: Member, limit: Int?) -> LimitReply {
 }
 
 // The choice applies to the member's own uploads. The oldest photos find holders first.
-fn close_account(member: Member, edit tx: Tx, choice: Choice) -> Outcome {
+fn close_account(giver: Giver, edit tx: Tx, choice: Choice) -> Outcome {
+  member = giver.member
   held = tx.all<Held>("select * from {custody.held_by(member)} held order by id")
-  outcome = custody.give_up(edit tx, member, held, choice.others)
+  outcome = custody.give_up(edit tx, giver, held, choice.others)
 
   still_saved = tx.all<Int>("select photo_id from {member.saves()}")
   _ = custody.drop_saves(edit tx, member, still_saved)

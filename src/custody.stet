@@ -3,8 +3,9 @@ import json { Json }
 import sql { Row }
 import server/db { Tx }
 import server/http
-import ./access { Member }
+import ./access { Giver, Member }
 import ./succession { Decision, Offer, Orphan }
+import ./turns { Alone }
 import ./units { ByteCount, PhotoSize }
 
 const grace_period = 24h * 30
@@ -15,8 +16,8 @@ const batch_size = 100
 // How much more an account can take over. `least` skips the null of one that has no limit.
 const room: Sql = "least(allowance_bytes - used_bytes, inherit_limit_bytes - inherited_bytes)"
 
-// For a route that may hand over thousands of photos. Other writes only make way for that a fifth
-// of the time, so if one has just run, the next may have to wait a minute for its turn.
+// For a route that may hand over thousands of photos. It runs alone, so this also limits how long
+// other writes have to wait for it.
 pub const handover_options = http.Options { time_limit: 5m }
 
 pub type Others = keep | withdraw
@@ -35,7 +36,7 @@ pub fn held_by(member: Member) -> sql.Rows<Held> {
 
 // The member has to hold each of the photos. Those that are listed first get holders first. One
 // that they inherited is passed on whatever they choose, since its uploader let others keep it.
-pub fn give_up(edit tx: Tx, member: Member, photos: [Held], others: Others) -> Outcome {
+pub fn give_up(edit tx: Tx, giver: Giver, photos: [Held], others: Others) -> Outcome {
   var withdrawn = List<Int>(), offered = List<Int>()
   for photo in photos {
     if others is :withdraw and not photo.is_inherited {
@@ -45,9 +46,9 @@ pub fn give_up(edit tx: Tx, member: Member, photos: [Held], others: Others) -> O
     }
   }
 
-  _ = release(edit tx, member, withdrawn, :withdraw)
-  unsaved = release(edit tx, member, offered, :keep)
-  handed_over = find_holders(edit tx, offered)
+  _ = release(edit tx, giver.member, withdrawn, :withdraw)
+  unsaved = release(edit tx, giver.member, offered, :keep)
+  handed_over = find_holders(edit tx, giver.alone, offered)
   Outcome {
     handed_over,
     in_grace: offered.size - unsaved - handed_over,
@@ -80,6 +81,7 @@ fn release(edit tx: Tx, member: Member, photo_ids: [Int], others: Others) -> Int
 // Takes the photos out of the member's saves and albums. One that nobody has saved then goes at
 // once, since nobody is left who could take it over. Returns how many went.
 pub fn drop_saves(edit tx: Tx, member: Member, photo_ids: [Int]) -> Int {
+  _ = lock_unheld(edit tx, photo_ids)
   tx.execute("delete from {member.saves()} where photo_id = any({photo_ids})")
   tx.execute_and_count("""
     delete from {access.all_photos()} where id = any({photo_ids}) and holder_id is null
@@ -87,17 +89,28 @@ pub fn drop_saves(edit tx: Tx, member: Member, photo_ids: [Int]) -> Int {
     """)
 }
 
+// A photo that has a holder stays as it is during anyone's turn. One that has none may be rescued
+// or dropped by another saver, or removed by the job, which takes no turn. So lock it before
+// writing it, or a save of it, or adding it to an album. Returns those that are still there with no
+// holder.
+pub fn lock_unheld(edit tx: Tx, photo_ids: [Int]) -> List<Int> {
+  tx.all<Int>(
+    "select id from {access.all_photos()} where id = any({photo_ids}) and holder_id is null for update"
+  )
+}
+
 // Passes on what the member inherited until that has freed `excess` bytes, or all have been tried.
 // Returns how many photos went. Each goes straight to its next holder or stays, so none is put at
 // risk, and the member's saves and albums aren't touched.
-pub fn pass_on_inherited(edit tx: Tx, member: Member, excess: Int) -> Int {
+pub fn pass_on_inherited(edit tx: Tx, giver: Giver, excess: Int) -> Int {
+  member = giver.member
   photo_ids = tx.all<Int>("""
     select photo.id from {member.held_photos()} join {member.saves()} on save.photo_id = photo.id
     where {member.has_inherited()} order by willing, photo.id desc
     """)
   var handed_over = 0, freed = 0
   for batch in photo_ids.chunks(batch_size) {
-    decisions = decide(load_offers(edit tx, batch))
+    decisions = decide(load_offers(edit tx, giver.alone, batch))
     (count, bytes) = succession.just_enough(decisions, excess - freed)
     handed_over += save_handovers(edit tx, decisions[..count])
     freed += bytes
@@ -122,7 +135,11 @@ pub fn rescue_for(edit tx: Tx, account_id: Int) {
     where account.id = {account_id} and willing and grace_ends_at > now() and bytes <= {room}
     order by grace_ends_at, photo.id
     """)
-  for batch in decide(offers).chunks(batch_size) { _ = save_handovers(edit tx, batch) }
+  if offers.is_empty() { return }
+
+  still_there = Set.of(lock_unheld(edit tx, offers.map(offer => offer.photo_id)))
+  decisions = decide(offers.filter(offer => still_there.has(offer.photo_id)))
+  for batch in decisions.chunks(batch_size) { _ = save_handovers(edit tx, batch) }
 }
 
 // Removes each photo that's withdrawn or out of grace, and with it every save and album entry.
@@ -133,10 +150,10 @@ fn remove_photo(_owner: Text, edit tx: Tx, id: Str) {
 }
 
 // Hands over those of these photos in grace that someone can take, in order. Returns how many.
-pub fn find_holders(edit tx: Tx, photo_ids: [Int]) -> Int {
+pub fn find_holders(edit tx: Tx, alone: Alone, photo_ids: [Int]) -> Int {
   var handed_over = 0
   for batch in photo_ids.chunks(batch_size) {
-    offers = load_offers(edit tx, batch)
+    offers = load_offers(edit tx, alone, batch)
     handed_over += save_handovers(edit tx, decide(offers))
   }
 
@@ -147,7 +164,7 @@ data OfferRow is Row { photo_id: Int, bytes: PhotoSize, account: Int, place: Int
 
 // A photo may have any number of savers, but only the first few with room matter. This has to read
 // what succession.is_shortlist describes, which is proved to be enough.
-fn load_offers(edit tx: Tx, photo_ids: [Int]) -> List<OfferRow> {
+fn load_offers(edit tx: Tx, _alone: Alone, photo_ids: [Int]) -> List<OfferRow> {
   tx.all<OfferRow>("""
     select photo.id as photo_id, photo.bytes, offer.account, offer.place, offer.room
     from {access.all_photos()}, lateral (

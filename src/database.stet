@@ -100,7 +100,7 @@ pub Migrations is db.Schema {
     ),
     jobs_sql.create_calls_table,
     // No commit leaves a photo in grace while a saver is willing and has room. There's a trigger
-    // for each kind of write that could. They rely on the writers being serializable.
+    // for each kind of write that could. They rely on the writers taking turns.
     //
     // db_rules doesn't suit this rule. `always` can't read the clock, and with `on_update` all
     // writers take turns, and closing a full account takes over three times as long. These

@@ -28,6 +28,8 @@
 //   removes it, and foreign keys then remove its entry.
 // - Withdrawing or rescuing a popular photo fails, or holds everyone up. Neither touches the other
 //   savers' rows, and main.tests searches every route for a request that does.
+// - Writes that overlap undo each other, or end as they couldn't have one at a time. Each caller in
+//   access.stet waits for a turn, and only one that's alone can offer photos around (turns.stet).
 // - A member reaches another's albums or saves. A statement can only name a table through
 //   access.stet.
 
@@ -70,16 +72,8 @@ pub fn main() {
   // Check the settings first, since a migration can't be undone.
   http_config.validate(host)
 
-  // Transactions behave as if they ran one at a time, across all copies of the server. So what a
-  // handler has checked is still true when it commits.
-  var opened = db.open_from_settings(db.all_serializable())
-
-  // Closing a full account takes seconds, and conflicts with its savers' writes. If it keeps
-  // losing to them they wait, for long enough that it can finish.
-  opened.max_write_pause = 15s
-
-  // A handover reads many members' rows, so it can take many tries while a photo is popular.
-  opened.max_attempts = 50
+  // Writes are kept apart by the locks in turns.stet.
+  var opened = db.open_from_settings(db.all_read_committed())
   opened.migrate<database.Migrations>()
 
   // Up to four cores serve requests. They share what's created above, and the database's

@@ -3,11 +3,11 @@ import error
 import json { Json }
 import sql { Row }
 import server/db { Page, Tx }
-import server/http { Created, Staff }
+import server/http { Created }
 import server/row
 import server/row_ids { Id }
 import server/verbs { Verbs }
-import ./access { Member, Photos }
+import ./access { Adjuster, Giver, Member, Photos }
 import ./accounts
 import ./custody { Choice, Held, Outcome }
 import ./saved
@@ -55,8 +55,8 @@ fn upload(member: Member, edit tx: Tx, new: NewPhoto) -> Created<Photo> {
 }
 
 // Only its holder deletes a photo. Anyone else gets 404.
-fn delete_photo(member: Member, edit tx: Tx, id: Int, choice: Choice) -> Outcome {
-  photo = error.found(tx.find<Held>(custody.held_by(member), id))
+fn delete_photo(giver: Giver, edit tx: Tx, id: Int, choice: Choice) -> Outcome {
+  photo = error.found(tx.find<Held>(custody.held_by(giver.member), id))
   if photo.is_inherited and choice.others is :withdraw {
     fail error.conflict(
       "only its uploader can withdraw a photo, so use others=keep to pass it on",
@@ -64,8 +64,8 @@ fn delete_photo(member: Member, edit tx: Tx, id: Int, choice: Choice) -> Outcome
     )
   }
 
-  outcome = custody.give_up(edit tx, member, [photo], choice.others)
-  custody.rescue_for(edit tx, member.id)
+  outcome = custody.give_up(edit tx, giver, [photo], choice.others)
+  custody.rescue_for(edit tx, giver.member.id)
   outcome
 }
 
@@ -74,17 +74,17 @@ data SizeReply is Json { id: Int, bytes: Int }
 data Charge is Row { bytes: PhotoSize, holder_id: Int? }
 
 // A photo never leaves its holder by this, even if it takes them over their inherit limit.
-fn correct_size(operator: Staff<Text>, edit tx: Tx, id: Int, new: NewSize) -> SizeReply {
-  photos = access.photos_for_operator(operator)
+fn correct_size(adjuster: Adjuster, edit tx: Tx, id: Int, new: NewSize) -> SizeReply {
+  photos = access.photos_for_operator(adjuster)
   before = error.found(tx.one<Charge>("select bytes, holder_id from {photos} where id = {id}"))
   growth = new.bytes - before.bytes
   tx.must_change("update {photos} set bytes = {new.bytes} where id = {id}")
 
   if before.holder_id is some(holder) {
-    accounts.adjust_usage(edit tx, operator, holder, growth)
+    accounts.adjust_usage(edit tx, adjuster, holder, growth)
     if growth < 0 { custody.rescue_for(edit tx, holder) }
   } else if growth < 0 {
-    _ = custody.find_holders(edit tx, [id])
+    _ = custody.find_holders(edit tx, adjuster.alone, [id])
   }
 
   SizeReply { id, bytes: new.bytes }

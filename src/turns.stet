@@ -1,0 +1,33 @@
+// Writes take turns, across all copies of the server, so what a handler has checked is still true
+// when it commits. They wait for each other, and none has to be undone and tried again.
+//
+// - A member's writes come one at a time. Different members' may overlap, so each may only write
+//   its member's own rows, and photos that it has locked with custody.lock_unheld.
+// - Any other write runs alone, such as one that takes a photo from its holder or offers it around.
+//
+// The callers in access.stet take a turn before anything is read, and it lasts until the commit.
+// Transactions are read committed, since a serializable one wouldn't see what it had waited for.
+import sql
+import server/auth { Owner }
+import server/db { Tx }
+
+const everyone: Sql = "hashtext(current_schema() || ' turns')"
+
+// A read has the same callers as a write, but it needs no turn.
+const is_writing: Sql = "current_setting('transaction_read_only') = 'off'"
+
+// The member's own lock comes first, so that only one of their writes is in the way of the others.
+pub fn go_beside_others(edit tx: Tx, member: Owner) {
+  tx.lock(member)
+  _ = tx.one<Bool>("select true from pg_advisory_xact_lock_shared({everyone}) where {is_writing}")
+}
+
+// Shows that no other request is writing.
+pub check Alone {}
+
+// `member` is none for the operator.
+pub fn go_alone(edit tx: Tx, member: Owner?) -> Alone {
+  if member is some(owner) { tx.lock(owner) }
+  _ = tx.one<Bool>("select true from pg_advisory_xact_lock({everyone}) where {is_writing}")
+  Alone {}
+}
