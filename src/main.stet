@@ -30,6 +30,8 @@
 //   savers' rows, and main.tests searches every route for a request that does.
 // - Writes that overlap undo each other, or end as they couldn't have one at a time. Each caller in
 //   access.stet waits for a turn, and only one that's alone can offer photos around (turns.stet).
+// - A long handover makes other requests fail. Writes may wait for longer than it may run, and
+//   turns.WriteQueue keeps them from taking the connections that reads need.
 // - A member reaches another's albums or saves. A statement can only name a table through
 //   access.stet.
 
@@ -40,6 +42,7 @@ import system
 import server/config
 import server/db { Db }
 import server/http
+import server/slots { Slots }
 import ./access { Role }
 import ./accounts
 import ./albums
@@ -47,6 +50,7 @@ import ./custody
 import ./database
 import ./photos
 import ./saved
+import ./turns
 
 fn add_routes(edit router: http.Router<Text>) {
   accounts.add_routes(edit router)
@@ -67,7 +71,11 @@ pub fn main() {
     fail config.invalid("ADMIN_TOKEN", "it's under 16 bytes, so it could be guessed")
   }
 
-  http_config = http.Config { max_body: 65_536, staff_role: Int(Role.operator) }
+  http_config = http.Config {
+    max_body: 65_536,
+    staff_role: Int(Role.operator),
+    time_limit: turns.write_time_limit,
+  }
 
   // Check the settings first, since a migration can't be undone.
   http_config.validate(host)
@@ -75,19 +83,26 @@ pub fn main() {
   // Writes are kept apart by the locks in turns.stet.
   var opened = db.open_from_settings(db.all_read_committed())
   opened.migrate<database.Migrations>()
+  order = turns.WriteQueue {
+    connections: settings.int("SQL_POOL", 1) else 16,  // as the library reads it
+    max_body: http_config.max_body,
+  }
 
   // Up to four cores serve requests. They share what's created above, and the database's
   // connections. Each has its own copy of anything that's created inside this call.
-  cores.each(config.core_count(port), _ => {
-    with Db = opened {
-      http.serve(
-        host,
-        port,
-        http_config,
-        request => access.sign_in(request, admin_token),
-        http.json_errors,
-        add_routes,
-      )
-    }
-  })
+  with Slots = slots.SlotTable.new() {
+    cores.each(config.core_count(port), _ => {
+      with Db = opened {
+        http.serve(
+          host,
+          port,
+          http_config,
+          request => access.sign_in(request, admin_token),
+          http.json_errors,
+          add_routes,
+          order: order,
+        )
+      }
+    })
+  }
 }

@@ -121,3 +121,40 @@ test "a long handover succeeds while others write, fails none of them and holds 
     )
   })
 }
+
+test "a close that runs out of time changes nothing, and a write that waited for it succeeds" {
+  set_time_limit(5m)
+  with_server(() => {
+    (holder, heir) = (join("holder", photo_count), join("heir", 2 * photo_count))
+    add_photos(holder, heir, are_inherited: false)
+
+    set_peer("sql", :slow(3s))
+    ((closed, took), upload) = tasks.all(
+      () => timed(() => holder.close("keep")),
+      () => {
+        wait(10s)
+        heir.try_upload(1)
+      },
+    )
+
+    set_peer("sql", :ok)
+    expect (closed.status(), upload.status()) == (503, 201) and 5m <= took < 6m
+    expect holder.used() == photo_count and heir.used() == 1
+  })
+}
+
+test "clients that are slow to send their writes hold up nobody else's" {
+  with_server(() => {
+    (dawdlers, ann) = (List.filled_by(writer_count, _ => join("dawdler")), join("ann"))
+    _ = tasks.all(
+      () => tasks.map(dawdlers, dawdler => {
+        expect dawdler.client.with_slow_body(20s).post("/albums", `{"title":"x"}`).status() == 201
+      }),
+      () => {
+        wait(5s)
+        (reply, took) = timed(() => ann.try_upload(1))
+        expect reply.status() == 201 and took < 1s
+      },
+    )
+  })
+}
