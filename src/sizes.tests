@@ -142,6 +142,41 @@ test "a size beyond the holder's allowance is refused, until that's raised" {
   })
 }
 
+fn refusal_of(photo: Int, bytes: Int) -> Text {
+  reply = set_size(photo, bytes)
+  expect reply.status() == 409 and reply.text_at("code") == "over_allowance"
+  reply.text_at("error")
+}
+
+test "a refusal tells the operator what it takes to put a mistyped size back" {
+  with_server(() => {
+    (ann, bo) = (join("ann"), join("bo", 50))
+    a = ann.upload(80)
+    bo.save(a, willing: true)
+    expect ann.delete(a, "keep").int_at("in_grace") == 1
+    correct(a, 8)
+    expect bo.status_of(a) == "charged_to_you"
+
+    expect refusal_of(a, 80) == "account 2 would need an allowance of 80 bytes" and bo.used() == 8
+    expect bo.set_allowance(80).status() == 200
+    correct(a, 80)
+    expect bo.used() == 80
+  })
+}
+
+test "the allowance that a refusal names covers the holder's other photos too" {
+  with_server(() => {
+    ann = join("ann", 100)
+    (a, _b) = (ann.upload(30), ann.upload(50))
+    expect refusal_of(a, 60) == "account 1 would need an allowance of 110 bytes"
+    expect refusal_of(a, 1_000_000_000_000_000)
+      == "account 1 would need an allowance of 1000000000000050 bytes"
+    correct(a, 50)
+    expect ann.used() == 100
+    expect ann.try_upload(1).text_at("error") == "the photo doesn't fit in your allowance"
+  })
+}
+
 test "a size beyond the holder's inherit limit leaves them over it, until they set it again" {
   with_server(() => {
     (ann, bo, cy) = (join("ann"), join("bo"), join("cy"))
