@@ -468,7 +468,7 @@ test "the server agrees with the model when members limit what they inherit" {
 }
 
 // Returns the reply's status. Half the time it picks a photo in grace, if there is one.
-fn correct_size(edit model: Model, edit rng: random.Rng) -> Int {
+fn correct_size(edit model: Model, people: [Person], edit rng: random.Rng) -> Int {
   any_photo = rng.below(model.photos.size)
   in_grace =
     List.filled_by(model.photos.size, at => at).filter(at => model.photos[at].holder is none)
@@ -476,10 +476,18 @@ fn correct_size(edit model: Model, edit rng: random.Rng) -> Int {
   photo = copy model.photos[at]
   bytes = 1 + rng.below(if rng.below(2) > 0 { photo.bytes.ceil_div(2) } else { 14 })
   fits = if photo.holder is some(who) { bytes - photo.bytes <= model.room(who) } else { true }
-  status = set_size(photo.id, bytes).status()
-  expect status == if fits { 200 } else { 409 }
-  if fits { model.photos[at].bytes = bytes }
-  status
+  reply = set_size(photo.id, bytes)
+  expect reply.status() == if fits { 200 } else { 409 }
+  if fits {
+    model.photos[at].bytes = bytes
+  } else if photo.holder is some(who) {
+    var resized = copy model
+    resized.photos[at].bytes = bytes
+    expect reply.text_at("error")
+      == "account {people[who].id} would need an allowance of {resized.used(who)} bytes"
+  }
+
+  reply.status()
 }
 
 test "the server agrees with the model when the operator corrects sizes" {
@@ -503,7 +511,7 @@ test "the server agrees with the model when the operator corrects sizes" {
         }
         5..=8 if not model.photos.is_empty() => {
           (saves, at_risk) = saves_and_risks(model, people)
-          if correct_size(edit model, edit rng) == 409 { refused += 1 }
+          if correct_size(edit model, people, edit rng) == 409 { refused += 1 }
 
           // The harms, which don't go by the model's answers.
           (saves_after, at_risk_after) = saves_and_risks(model, people)
