@@ -1,14 +1,5 @@
 # Notes
 
-## Open questions
-The ticket on correcting a size doesn't say what happens if the new size doesn't fit the holder.
-- **Should a correction that exceeds the holder's allowance be refused?** For now it is, with 409
-  `over_allowance`, since nobody may be charged beyond that (rule 2). The operator can raise the
-  allowance and send it again.
-- **Should one that exceeds only their inherit limit be accepted?** For now it is, and leaves them
-  over the limit. A limit governs handovers and rescues (rule 10), and the operator can't change it,
-  so a refusal would let a member keep a wrong size for good.
-
 ## Rules that must always hold
 1. Every photo that's kept is charged to exactly one account, or is in its grace period.
 2. Nobody is charged for more than their allowance, by an upload, a handover or a corrected size.
@@ -79,4 +70,4 @@ The ticket on correcting a size doesn't say what happens if the new size doesn't
   10^15 bytes. A limit may exceed the allowance.
 - The number of albums in the service isn't a secret, and a new album's id tells it.
 - The operator manages accounts and corrects sizes, but has no account, and can't browse photos or
-  albums. A refused correction doesn't say who holds the photo.
+  albums. A refused correction tells them who holds the photo, and what that account would then use.

@@ -51,7 +51,9 @@ the limit, and can send it again later to have another try.
 
 Its holder is then charged for that, and keeps the photo. A smaller size at once rescues whatever
 then fits, which may be the photo itself if it's at risk. A larger one has to fit its holder's
-allowance, so raise that first if need be. It may leave them over their inherit limit.
+allowance. If it doesn't, the reply is 409 `over_allowance`, and its `error` says whose to raise and
+how far, as in `account 2 would need an allowance of 6000 bytes`. Raise that, and send the size
+again. A size that's only past their inherit limit is accepted, and leaves them over it.
 
 **Two things have no limit,** so admit only members whom you trust with them:
 - What's in grace. A member can fill their allowance, have a friend save it all, give it up and

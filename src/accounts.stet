@@ -69,8 +69,9 @@ fn set_allowance(adjuster: Adjuster, edit tx: Tx, id: Int, new: NewAllowance) ->
 pub fn adjust_usage(edit tx: Tx, adjuster: Adjuster, id: Int, growth: Int) {
   accounts = access.accounts_for_operator(adjuster.operator)
   account = row.required(tx.find<Account>(accounts, id))
-  if growth > account.allowance_bytes - account.used_bytes {
-    fail error.conflict("that size doesn't fit in its holder's allowance", code: "over_allowance")
+  needed = account.used_bytes + growth
+  if needed > account.allowance_bytes {
+    fail error.conflict("account {id} would need an allowance of {needed} bytes", code: "over_allowance")
   }
 
   tx.must_change("update {accounts} set used_bytes = used_bytes + {growth} where id = {id}")
