@@ -57,8 +57,10 @@
   frees room for an upload should first set a limit, or stop being willing to hold the photos at risk.
 - Correcting a size never takes a photo from its holder. A photo in grace can be given any size, and
   keeps its deadline, unless it now fits a willing saver. The earliest of those then gets it at once.
-- A retried upload or correction gets its first reply, with the size as it was then, and changes
-  nothing.
+- A retried upload or correction changes nothing. It gets its first reply, with the size as it was
+  then, except that an upload gets 409 `already_done` once its photo's record has been removed.
+- A close that's retried after it succeeded gets 401, or 409 `already_done` if it was sent while
+  the first was still running. Either way, its counts can't be had again.
 - A rescue that's under way as the grace period ends may succeed or not. One that begins later can't.
 - A photo that's rescued and later given up again gets a new 30 days.
 - An album with no chosen cover, or whose cover has gone, shows its first photo. An empty one has none.

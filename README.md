@@ -94,8 +94,19 @@ An account shows its `allowance_bytes`, its `used_bytes`, the `inherited_bytes` 
 `inherit_limit_bytes`, which is null for no limit. Changing the limit replies with the account, and
 how many photos that `handed_over`. Giving up photos replies with how many were `handed_over`, left
 `in_grace` and `removed`. A list has up to 100 `items`, and takes `limit`, and the last page's `next`
-as `after`. A failure has an `error` and often a `code`. A write may carry an `Idempotency-Key`, so
-that it's safe to retry.
+as `after`. A failure has an `error` and often a `code`.
+
+### Retries
+A write may carry an `Idempotency-Key`, so that it's safe to retry for a day. If the first try
+succeeded, a retry changes nothing. It usually gets the first reply, or for a save or a change to an
+album, that photo or album as it is now. An app also has to expect these:
+- **409 `already_done`** means that the first try succeeded, but what it would show has gone. An
+  upload gets it once its photo has been removed. Don't send it again under a new key, which would
+  upload the photo again. A close gets it if it's retried while the first is still running.
+- **401 for a retried close** means that the first try succeeded, since the token ended with the
+  account. The one other cause is that the operator has replaced the token, and they can see whether
+  the account is still there. **A close's counts can't be had again,** so if that reply is lost, the
+  member can't learn how many photos were handed over, left in grace or removed.
 
 ## How sure it is
 **Proved,** of three functions that make choices, for whatever they're given:

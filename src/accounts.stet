@@ -71,7 +71,10 @@ pub fn adjust_usage(edit tx: Tx, adjuster: Adjuster, id: Int, growth: Int) {
   account = row.required(tx.find<Account>(accounts, id))
   needed = account.used_bytes + growth
   if needed > account.allowance_bytes {
-    fail error.conflict("account {id} would need an allowance of {needed} bytes", code: "over_allowance")
+    fail error.conflict(
+      "account {id} would need an allowance of {needed} bytes",
+      code: "over_allowance",
+    )
   }
 
   tx.must_change("update {accounts} set used_bytes = used_bytes + {growth} where id = {id}")

@@ -1,4 +1,5 @@
 import keys { KeyChecks, Keys }
+import tasks
 import server/scenarios { anonymous, becomes_true }
 import server/test_db
 import ./scene { join, operator, test_keys, with_server }
@@ -76,4 +77,14 @@ test "closing an account can withdraw what it uploaded, but not what it only sav
 
 test "an account with nothing in it can be closed" {
   with_server(() => { expect join("ann").close("keep").status() == 200 })
+}
+
+test "a retried close gets no counts, but already_done while the first is running and then 401" {
+  with_server(() => {
+    ann = join("ann").with_key("close")
+    replies = tasks.map_index(2, _ => ann.close("keep")).sorted_by(reply => reply.status())
+    expect replies.map(reply => reply.status()) == [200, 409]
+    expect replies[1].text_at("code") == "already_done"
+    expect ann.close("keep").status() == 401
+  })
 }

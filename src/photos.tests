@@ -1,6 +1,7 @@
 import keys { KeyChecks, Keys }
 import tasks
-import server/scenarios
+import server/scenarios { becomes_true }
+import server/test_db
 import ./scene { column, join, test_keys, with_server }
 
 with scenarios
@@ -52,5 +53,23 @@ test "a retried upload is charged once, even if a reply is lost" {
     _ = simulate(only: [:lost_reply], () => retrying.try_upload(4))
     expect retrying.try_upload(4).status() == 201
     expect ann.used() == 4
+  })
+}
+
+test "a retried upload gets its first reply until the photo is removed, and then already_done" {
+  with_server(() => {
+    (ann, bo) = (join("ann"), join("bo"))
+    retrying = ann.with_key("upload")
+    first = retrying.try_upload(10)
+    again = retrying.try_upload(10)
+    expect (first.status(), again.status()) == (201, 201) and again.body == first.body
+
+    // With no other saver its record goes at once, and otherwise the job removes it.
+    photo = first.int_at("id")
+    if each(false, true) { bo.save(photo, willing: true) }
+    _ = ann.delete(photo, "withdraw")
+    expect becomes_true(2s, () => test_db.rows("select id from photo").is_empty())
+    late = retrying.try_upload(10)
+    expect late.status() == 409 and late.text_at("code") == "already_done" and ann.used() == 0
   })
 }
