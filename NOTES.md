@@ -18,6 +18,10 @@
 12. An account's `used_bytes` and `inherited_bytes` add up from the present sizes of the photos that
     it holds.
 13. Correcting a size never changes anyone's albums or which photos they have saved.
+14. Changes to an album that overlap leave it as if they had come one at a time, in some order.
+15. A member who is arranging their own albums never makes another member's request fail.
+16. Closing an account happens wholly or not at all, and each photo that's passed on goes to the
+    earliest willing saver with room.
 
 ## Other rules
 - A saver has room for a photo if it fits both their allowance and any inherit limit, after what

@@ -13,8 +13,8 @@ let others keep a photo can't take that back, so from then on nobody can withdra
 
 ## Running it
 Set `DATABASE_URL` to an empty database on Postgres 14 or later. `HOST` and `PORT` default to
-127.0.0.1 and 8080. Several copies may share the database. Replace them all before members set
-inherit limits, since a copy from before those answers 500 where it would have exceeded one.
+127.0.0.1 and 8080. Several copies may share the database. **Stop any copy from before writes took
+turns (see Waits) before you start this one,** since neither would be safe from the other's writes.
 
     stet build
     export ADMIN_TOKEN=$(openssl rand -hex 16)
@@ -60,7 +60,7 @@ again. A size that's only past their inherit limit is accepted, and leaves them 
   start again, and nobody is charged for those photos for 30 days.
 - How often a member calls. Each write with an idempotency key stores about a kilobyte for a day,
   outside any quota, and each try at getting within an inherit limit may offer all their photos
-  again. If you need a rate limit, put one in front of the service.
+  again, while everyone's writes wait. If you need a rate limit, put one in front of the service.
 
 ## Routes
 | The operator sends | With | To |
@@ -133,7 +133,7 @@ the photo. A photo in grace that's made smaller is offered to all its savers, as
   that total itself, and that it's the right total is only tested.
 - A photo only passes to a saver who is willing.
 - No photo is left in its grace period while a saver is willing and has room. If two writes overlap,
-  this relies on both being serializable, as the server's are.
+  this relies on both taking their turns, as the server's do.
 - While a photo in grace has savers, it isn't removed before its deadline, its deadline isn't
   brought forward, and it isn't rescued afterward.
 - While an inherited photo has savers, it isn't withdrawn or removed. It can only pass to another
@@ -144,10 +144,13 @@ the photo. A photo in grace that's made smaller is offered to all its savers, as
 removed, that it never comes back to its uploader, that the grace period lasts 30 days, that a photo
 which is withdrawn or out of time is hidden at once and then removed, which photo is rescued first,
 that changing a limit or a size puts no photo at risk and changes nobody's saves or albums, album
-order, the stand-in cover, what replies and lists say, and who may see or change what. The tests:
+order, the stand-in cover, what replies and lists say, who may see or change what, and that writes
+which overlap end as if they had come in turn. The tests:
 - compare the server with a plain model, page by page, and its batches with a plain loop;
 - race its callers against each other and against the end of a grace period. Each race gets dozens
   of staggered starts, and most get 14 to 20 simulated orders too. That isn't every order;
+- draw overlapping changes to an album, rearrange and fill full albums beside other members, and send
+  every kind of write during a handover that lasts a minute;
 - send every route generated requests, and other members' ids, and check that no reply depends on
   another member's saves or albums. A new album's id does tell how many have been made in all, and
   a holder who gives up a photo, or lowers their limit, learns whether anyone took it;
@@ -156,16 +159,39 @@ order, the stand-in cover, what replies and lists say, and who may see or change
 - crash it as an account closes, a limit is lowered or a size is corrected, do each of those with a
   full quota of photos while others write, and run a crowd of clients against two copies of it.
 
-Closing an account is all or nothing, and other writes may have to wait up to 15 s for it.
-Withdrawing 20,000 photos took 2 s. Passing them on took 4 to 6 s when each had 5 other savers, 7 to
-10 s with 100, and 27 s with 450. With 100 who all had room, out of 2,000 members, it took 20 to 32 s.
-Inherited photos are passed on even with `withdraw`, so they take that long too. A close that needs
-over 15 s can fail with 503, and then changes nothing. One member saving one of its photos every 2 s
-was enough for that, after a wait of two minutes. Deleting some of the photos first makes it shorter.
-A close or a large rescue that follows another may wait a minute for its turn. slow/popular.py, which
-the gate doesn't run, tries these with 100 savers who have no room.
+## Waits
+Writes take turns, across all copies of the server. A member's own writes come one at a time, so
+overlapping changes to an album take no longer than sending them in turn. Different members' writes
+run side by side, apart from those that can hand photos over: closing an account, deleting a photo,
+and changing a limit, an allowance or a size. Each of those is all or nothing, and runs alone. Other
+writes wait for it, and then go ahead. Reads don't wait.
 
-Lowering an inherit limit is all or nothing too, and has the same waits and possible 503. With 20,000
-inherited photos it took 2 s when each had 5 other savers, and 3 to 4 s with 100 who had no room.
-Just after a large close, the first of those took 11 s. Raising or removing a limit may be a large
-rescue, and so may making a photo smaller, which took 2 s to rescue 20,000.
+Most of those take milliseconds. With a full quota of 20,000 photos, on four cores and with Postgres
+at its default settings, they took this long, and held other writes up for as long:
+
+| Request | Each photo's other savers | Took |
+|-|-|-|
+| A close that withdraws them | 5 | 1 s |
+| A close that passes them on | 5 with room | 6 s |
+| | 100 with room, out of 2,000 members | 13 s |
+| | 450 with room | 17 s |
+| | 100 with no room | 5 s |
+| | 450 with no room | 26 s |
+| | 1,000 with no room | 86 s |
+| A lowered limit | 100 with room | 13 s |
+| | 100 with no room | 2 s |
+| A smaller size that rescues them all | None | 1 s |
+
+Inherited photos are passed on even with `withdraw`, and then take as long as with `keep`.
+
+**The longest wait for one such request is 5 minutes,** since it's then stopped. It gets 503 and
+changes nothing, and the writes behind it go ahead. If several are queued, a write waits for them
+all. It only gets 503 after 10 minutes, or if it runs alone itself, once its own 5 have gone in
+waiting and running. Give clients and any proxy timeouts to suit.
+
+**So a close can still fail if it needs over 5 minutes.** What makes one that long is savers who have
+no room or aren't willing, since each has to be passed over. Going by the table, that's 20,000 photos
+with about 2,000 such savers each, or 40 million saves in all. That size is an estimate, and hasn't
+been run. Deleting some of the photos first makes a close shorter. The same goes for a lowered limit.
+
+slow/leaving.py and slow/popular.py, which the gate doesn't run, try 100 savers with room and without.
