@@ -161,7 +161,7 @@ which overlap end as if they had come in turn. The tests:
 
 ## Waits
 Writes take turns, across all copies of the server. A member's own writes come one at a time, so
-overlapping changes to an album take no longer than sending them in turn. Different members' writes
+overlapping changes to an album take about as long as sending them in turn. Different members' writes
 run side by side, apart from those that can hand photos over: closing an account, deleting a photo,
 and changing a limit, an allowance or a size. Each of those is all or nothing, and runs alone. Other
 writes wait for it, and then go ahead. Reads don't wait.
@@ -173,13 +173,13 @@ at its default settings, they took this long, and held other writes up for as lo
 |-|-|-|
 | A close that withdraws them | 5 | 1 s |
 | A close that passes them on | 5 with room | 6 s |
-| | 100 with room, out of 2,000 members | 13 s |
+| | 100 with room, out of 2,000 members | 13 to 16 s |
 | | 450 with room | 17 s |
-| | 100 with no room | 5 s |
+| | 100 with no room | 4 to 7 s |
 | | 450 with no room | 26 s |
 | | 1,000 with no room | 86 s |
 | A lowered limit | 100 with room | 13 s |
-| | 100 with no room | 2 s |
+| | 100 with no room | 2 to 4 s |
 | A smaller size that rescues them all | None | 1 s |
 
 Inherited photos are passed on even with `withdraw`, and then take as long as with `keep`.
