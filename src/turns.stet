@@ -4,6 +4,8 @@
 // - A member's writes come one at a time. Different members' may overlap, so each may only write
 //   its member's own rows, and photos that it has locked with custody.lock_unheld.
 // - Any other write runs alone, such as one that takes a photo from its holder or offers it around.
+// - Adding an account and replacing a token check nothing first, so they take no turn. Nor does the
+//   job that removes photos, which has each one locked.
 //
 // The callers in access.stet take a turn before anything is read, and it lasts until the commit.
 // Transactions are read committed, since a serializable one wouldn't see what it had waited for.
@@ -26,7 +28,7 @@ pub fn go_beside_others(edit tx: Tx, member: Owner) {
   _ = tx.one<Bool>("select true from pg_advisory_xact_lock_shared({everyone}) where {is_writing}")
 }
 
-// Shows that no other request is writing.
+// Shows that no other write has a turn.
 pub check Alone {}
 
 // `member` is none for the operator.
