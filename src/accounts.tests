@@ -2,7 +2,7 @@ import keys { KeyChecks, Keys }
 import tasks
 import server/scenarios { anonymous, becomes_true }
 import server/test_db
-import ./scene { join, operator, test_keys, with_server }
+import ./scene { column, join, operator, test_keys, with_server }
 
 with scenarios
 with Keys, KeyChecks = test_keys()
@@ -86,5 +86,21 @@ test "a retried close gets no counts, but already_done while the first is runnin
     expect replies.map(reply => reply.status()) == [200, 409]
     expect replies[1].text_at("code") == "already_done"
     expect ann.close("keep").status() == 401
+  })
+}
+
+test "a closed account is gone for the operator and from the catalog, and its id isn't used again" {
+  with_server(() => {
+    (bo, eve) = (join("bo"), join("eve"))
+    _ = eve.upload(1)
+    expect eve.close("keep").status() == 200
+
+    expect operator().post("/accounts/{eve.id}/token", "").status() == 404
+    expect eve.set_allowance(200).status() == 404
+    expect column(operator().get("/accounts"), "items", "id") == [bo.id]
+    expect join("fay").id > eve.id
+
+    hers = bo.client.get("/photos?uploader_id={eve.id}")
+    expect hers.status() == 200 and hers.int_at("items.size") == 0
   })
 }

@@ -147,3 +147,16 @@ test "a change to an album doesn't leave a copy of the album behind, for a retry
     expect ann.album(album) == latest
   })
 }
+
+test "a retried change to an album that has been deleted gets already_done" {
+  with_server(() => {
+    ann = join("ann")
+    (photo, album) = (ann.upload(1), ann.add_album([]))
+    expect ann.with_key("place").place(album, photo).status() == 200
+    expect ann.client.delete("/albums/{album}").status() == 204
+
+    again = ann.with_key("place").place(album, photo)
+    expect again.status() == 409 and again.text_at("code") == "already_done"
+    expect ann.place(album, photo).status() == 404
+  })
+}

@@ -1,9 +1,9 @@
 // The rules at the top of main.stet, tried by crashes and strangers. Races are in races.tests.
-import keys { KeyChecks, Keys }
+import keys { FakeKeys, KeyChecks, Keys }
 import sql
 import server/access_test { Customer }
 import server/request_search
-import server/scenarios
+import server/scenarios { run_command }
 import server/test_db
 import ./database
 import ./scene {
@@ -214,4 +214,21 @@ fn with_fans(scene: fn()) {
 test "no generated request does work for each of a photo's savers, but to offer it to them" {
   set_time_limit(5m)
   request_search.run(with_fans, u8(each(0..2)), set_up_near_rescue)
+}
+
+fn expect_token_refused() {
+  test_db.run(main, database.Migrations.steps, autostart: false, () => {
+    ended = run_command("")
+    expect ended.exit_code == 2 and ended.stderr.contains("ADMIN_TOKEN")
+  })
+}
+
+test "the server doesn't start without the operator's token"
+    with Keys, KeyChecks = FakeKeys.with_keys([("DATABASE_URL", "".bytes)]) {
+  expect_token_refused()
+}
+
+test "the server doesn't start with an operator's token that could be guessed"
+    with Keys, KeyChecks = test_keys(token: "short") {
+  expect_token_refused()
 }

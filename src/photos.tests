@@ -73,3 +73,40 @@ test "a retried upload gets its first reply until the photo is removed, and then
     expect late.status() == 409 and late.text_at("code") == "already_done" and ann.used() == 0
   })
 }
+
+test "an idempotency key is one member's own, and is for one request" {
+  with_server(() => {
+    (ann, bo) = (join("ann").with_key("same"), join("bo").with_key("same"))
+    body = `{"title":"Harbor","bytes":10}`
+    (hers, his) = (ann.client.post("/photos", body), bo.client.post("/photos", body))
+    expect (hers.status(), his.status()) == (201, 201) and hers.int_at("id") != his.int_at("id")
+
+    reused = ann.client.post("/photos", body.replace("10", "20"))
+    expect reused.status() == 409 and reused.text_at("code") == "key_reused" and ann.used() == 10
+  })
+}
+
+test "a refused upload doesn't use up its idempotency key" {
+  with_server(() => {
+    dee = join("dee").with_key("upload")
+    refusal = dee.try_upload(150)
+    expect refusal.status() == 409 and refusal.text_at("code") == "over_allowance"
+    _ = dee.set_allowance(150)
+    expect dee.try_upload(150).status() == 201 and dee.used() == 150
+  })
+}
+
+test "a retried delete gets its first counts, even if the photo has been rescued since" {
+  with_server(() => {
+    (ann, bo) = (join("ann"), join("bo"))
+    a = ann.upload(30)
+    bo.save(a, willing: false)
+    counts = `{"handed_over":0,"in_grace":1,"removed":0}`
+    expect ann.with_key("delete").delete(a, "keep").body == counts
+    expect bo.try_save(a, willing: true).text_at("status") == "charged_to_you"
+
+    again = ann.with_key("delete").delete(a, "keep")
+    expect again.status() == 200 and again.body == counts
+    expect ann.delete(a, "keep").status() == 404 and bo.used() == 30
+  })
+}

@@ -96,3 +96,18 @@ test "a photo is inherited only for a holder who didn't upload it, by a handover
     expect cy.try_save(photo, willing: true).json_at("inherited") == "true"
   })
 }
+
+test "a page has 100 items at most, and its limit and its place have to be valid" {
+  with_server(() => {
+    cy = join("cy", 1000)
+    photos = List.filled_by(101, _ => cy.upload(1))
+    first = cy.client.get("/saved")
+    expect first.int_at("items.size") == 100
+
+    last = cy.client.get("/saved?after={first.text_at("next")}")
+    expect column(last, "items", "id") == [photos[0]] and not last.body.contains("next")
+    for bad in ["limit=0", "limit=101", "limit=x", "after=x"] {
+      expect cy.client.get("/saved?{bad}").status() == 400
+    }
+  })
+}
