@@ -116,6 +116,10 @@ pub Photos is row_ids.Table {
   fn column() -> row_ids.Column { Photos.whole().ids_in("id") }
 }
 
+// A photo has gone from the moment that it's withdrawn or its grace period ends, even if its row
+// hasn't been removed. Either way, its deadline has passed.
+const is_kept: Sql = "(photo.grace_ends_at is null or photo.grace_ends_at > now())"
+
 // Any member may browse and save a photo for as long as its uploader shares it.
 pub fn Member.catalog(self) -> sql.Rows<Photos> {
   Photos.rows().where("uploader_id is not null").read_only()
@@ -131,10 +135,9 @@ pub fn Member.has_inherited(self) -> sql.Fragment<Photos> {
   "holder_id is not distinct from {@id} and uploader_id is null"
 }
 
-// Every photo that's still kept, as in `saved_photos`. It's for correcting a size, not for
-// browsing.
+// It's for correcting a size, not for browsing.
 pub fn photos_for_operator(_adjuster: Adjuster) -> sql.Writable<Photos, sql.Everyone> {
-  Photos.rows().where("grace_ends_at is null or grace_ends_at > now()")
+  Photos.rows().where("{is_kept}")
 }
 
 // ## Saves
@@ -149,12 +152,10 @@ Saves is tables.OfMember {
 
 pub fn Member.saves(self) -> sql.Writable<Saves> { Saves.writable(@owner) }
 
-// A photo is gone from the moment that it's withdrawn or its grace period ends, even if its row
-// hasn't been removed. Either way, its deadline has passed.
 pub fn Member.saved_photos(self) -> sql.Rows<Photos> {
   Photos.rows()
     .where("id in (select photo_id from {Saves.readable(@owner)})")
-    .where("grace_ends_at is null or grace_ends_at > now()")
+    .where("{is_kept}")
     .read_only()
 }
 
@@ -193,12 +194,8 @@ Entries is tables.OfMember {
 pub fn Member.albums(self) -> sql.Writable<Albums> { Albums.writable(@owner) }
 pub fn Member.entries(self) -> sql.Writable<Entries> { Entries.writable(@owner) }
 
-// Leaves out the entries for a photo that has just gone, as `saved_photos` does. This looks up each
-// entry's photo. With `not exists`, Postgres would compare each entry with every photo that has
-// gone, expecting none, and there may be thousands.
+// This looks up each entry's photo. With `not exists`, Postgres would compare each entry with every
+// photo that has gone, expecting none, and there may be thousands.
 pub fn Member.shown_entries(self) -> sql.Writable<Entries> {
-  @entries().where("""
-    (select photo.grace_ends_at is null or photo.grace_ends_at > now()
-      from {Photos.rows()} where photo.id = entry.photo_id)
-    """)
+  @entries().where("(select {is_kept} from {Photos.rows()} where photo.id = entry.photo_id)")
 }
