@@ -11,6 +11,7 @@ import server/row_ids { Id }
 import server/verbs { Verbs }
 import ./access { Accounts, Adjuster, Giver, Member }
 import ./custody { Choice, Held, Outcome }
+import ./storage
 import ./units { ByteCount, Name, Paging }
 
 pub fn add_routes(edit router: http.Router<Text>) {
@@ -65,21 +66,6 @@ fn set_allowance(adjuster: Adjuster, edit tx: Tx, id: Int, new: NewAllowance) ->
   row.required(tx.find<Account>(accounts, id))
 }
 
-// Charges the account for a photo of theirs that has grown, or if `growth` is negative has shrunk.
-pub fn adjust_usage(edit tx: Tx, adjuster: Adjuster, id: Int, growth: Int) {
-  accounts = access.accounts_for_operator(adjuster.operator)
-  account = row.required(tx.find<Account>(accounts, id))
-  needed = account.used_bytes + growth
-  if needed > account.allowance_bytes {
-    fail error.conflict(
-      "account {id} would need an allowance of {needed} bytes",
-      code: "over_allowance",
-    )
-  }
-
-  tx.must_change("update {accounts} set used_bytes = used_bytes + {growth} where id = {id}")
-}
-
 // The account's last token stops working.
 fn replace_token(operator: Staff<Text>, edit tx: Tx, id: Int) -> http.Response {
   token = auth.new_token()
@@ -87,16 +73,6 @@ fn replace_token(operator: Staff<Text>, edit tx: Tx, id: Int) -> http.Response {
     "update {access.accounts_for_operator(operator)} set token_hash = {token.hash} where id = {id}"
   )
   http.json_with_token(201, "token", token)
-}
-
-pub fn room_of(edit tx: Tx, member: Member) -> Int {
-  row.required(tx.one<Int>("select allowance_bytes - used_bytes from {member.account()}"))
-}
-
-// It's none if they have no limit, and negative if they're over it.
-pub fn room_within_limit(edit tx: Tx, member: Member) -> Int? {
-  account = show_own_account(member, edit tx)
-  (try account.inherit_limit_bytes) - account.inherited_bytes
 }
 
 fn show_own_account(member: Member, edit tx: Tx) -> Account {
@@ -118,8 +94,8 @@ fn change_limit(edit tx: Tx, giver: Giver, limit: Int?) -> LimitReply {
   member = giver.member
   tx.must_change("update {member.account()} set inherit_limit_bytes = {limit}")
   var handed_over = 0
-  if room_within_limit(edit tx, member) is some(room) and room < 0 {
-    handed_over = custody.pass_on_inherited(edit tx, giver, excess: -room)
+  if storage.space_of(edit tx, member).left_in_limit is some(left) and left < 0 {
+    handed_over = custody.pass_on_inherited(edit tx, giver, excess: -left)
   }
 
   custody.rescue_for(edit tx, member.id)

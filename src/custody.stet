@@ -4,6 +4,7 @@ import sql { Row }
 import server/db { Tx }
 import server/http
 import ./access { Giver, Member }
+import ./storage { room }
 import ./succession { Decision, Offer, Orphan }
 import ./turns { Alone }
 import ./units { ByteCount, PhotoSize }
@@ -12,9 +13,6 @@ const grace_period = 24h * 30
 
 // How many photos are handed over with each round of statements.
 const batch_size = 100
-
-// How much more an account can take over. `least` skips the null of one that has no limit.
-const room: Sql = "least(allowance_bytes - used_bytes, inherit_limit_bytes - inherited_bytes)"
 
 // For a route that may hand over thousands of photos. It runs alone, so this also limits how long
 // other writes have to wait for it.

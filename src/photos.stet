@@ -8,9 +8,9 @@ import server/row
 import server/row_ids { Id }
 import server/verbs { Verbs }
 import ./access { Adjuster, Giver, Member, Photos }
-import ./accounts
 import ./custody { Choice, Held, Outcome }
 import ./saved
+import ./storage { OverAllowance }
 import ./units { Name, Paging, PhotoSize }
 
 pub fn add_routes(edit router: http.Router<Text>) {
@@ -41,11 +41,10 @@ fn show_photo(member: Member, edit tx: Tx, id: Int) -> Photo {
 data NewPhoto is Json { title: Name, bytes: PhotoSize }
 
 fn upload(member: Member, edit tx: Tx, new: NewPhoto) -> Created<Photo> {
-  if new.bytes > accounts.room_of(edit tx, member) {
+  storage.charge(edit tx, member.account(), member.id, new.bytes) catch OverAllowance(_) {
     fail error.conflict("the photo doesn't fit in your allowance", code: "over_allowance")
   }
 
-  tx.must_change("update {member.account()} set used_bytes = used_bytes + {new.bytes}")
   photo = row.required(tx.execute_one<Photo>("""
     insert into {member.held_photos()} (title, bytes, uploader_id, holder_id)
     values ({new.title}, {new.bytes}, {member.id}, {member.id}) returning *
@@ -81,7 +80,14 @@ fn correct_size(adjuster: Adjuster, edit tx: Tx, id: Int, new: NewSize) -> SizeR
   tx.must_change("update {photos} set bytes = {new.bytes} where id = {id}")
 
   if before.holder_id is some(holder) {
-    accounts.adjust_usage(edit tx, adjuster, holder, growth)
+    accounts = access.accounts_for_operator(adjuster.operator)
+    storage.charge(edit tx, accounts, holder, growth) catch OverAllowance { needed } {
+      fail error.conflict(
+        "account {holder} would need an allowance of {needed} bytes",
+        code: "over_allowance",
+      )
+    }
+
     if growth < 0 { custody.rescue_for(edit tx, holder) }
   } else if growth < 0 {
     _ = custody.find_holders(edit tx, adjuster.alone, [id])

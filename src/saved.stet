@@ -9,9 +9,9 @@ import server/row
 import server/row_ids { Id }
 import server/verbs { Verbs }
 import ./access { Member, Photos }
-import ./accounts
 import ./custody
 import ./replies { Changed, changed }
+import ./storage
 import ./units { Paging }
 
 const max_saved_photos = 20_000
@@ -68,12 +68,11 @@ data AtRisk is Json, Row {
 
 // The saved photos that are in their grace period, with those that will go soonest first.
 fn list_at_risk(member: Member, edit tx: Tx, paging: Paging) -> Page<AtRisk> {
-  room = accounts.room_of(edit tx, member)
-  within_limit = accounts.room_within_limit(edit tx, member)  // `greatest` skips a null.
+  space = storage.space_of(edit tx, member)  // With no limit, `greatest` skips the null.
   rows: sql.Rows<AtRisk> = """
     select photo.id, title, bytes, grace_ends_at, willing,
-      greatest(bytes - {room}, bytes - {within_limit}, 0) as bytes_short,
-      greatest(bytes - {within_limit}, 0) as bytes_over_limit
+      greatest(bytes - {space.room}, 0) as bytes_short,
+      greatest(bytes - {space.left_in_limit}, 0) as bytes_over_limit
     from {member.saves()} join {member.saved_photos()} on photo.id = save.photo_id
     where grace_ends_at is not null
     """
