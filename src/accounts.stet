@@ -13,6 +13,7 @@ import ./access { Accounts, Adjuster, Giver, Member }
 import ./custody { Choice, Held, Outcome }
 import ./storage
 import ./units { ByteCount, Name, Paging }
+import ./waits
 
 pub fn add_routes(edit router: http.Router<Text>) {
   router.query("GET /accounts", list_accounts)
@@ -21,11 +22,11 @@ pub fn add_routes(edit router: http.Router<Text>) {
   // A token is never stored, so a retry can't be sent the same one. It gets a new one.
   router.change("POST /accounts/:id/token", replace_token, key: :ignored)
   router.query("GET /me", show_own_account)
-  router.with(custody.handover_options, slow => {
-    slow.change("PUT /accounts/:id/allowance", set_allowance)
-    slow.change("PUT /me/inherit-limit", set_inherit_limit)
-    slow.change("DELETE /me/inherit-limit", remove_inherit_limit)
-    slow.change("DELETE /me", close_account)
+  router.with(waits.alone_options, alone => {
+    alone.change("PUT /accounts/:id/allowance", set_allowance)
+    alone.change("PUT /me/inherit-limit", set_inherit_limit)
+    alone.change("DELETE /me/inherit-limit", remove_inherit_limit)
+    alone.change("DELETE /me", close_account)
   })
 }
 

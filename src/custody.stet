@@ -14,10 +14,6 @@ const grace_period = 24h * 30
 // How many photos are handed over with each round of statements.
 const batch_size = 100
 
-// For a route that may hand over thousands of photos. It runs alone, so this also limits how long
-// other writes have to wait for it.
-pub const handover_options = http.Options { time_limit: 5m }
-
 pub type Others = keep | withdraw
 
 // The holder has to choose, since neither can be undone.

@@ -31,7 +31,7 @@
 // - Writes that overlap undo each other, or end as they couldn't have one at a time. Each caller in
 //   access.stet waits for a turn, and only one that's alone can offer photos around (turns.stet).
 // - A long handover makes other requests fail. Writes may wait for longer than it may run, and
-//   turns.WriteQueue keeps them from taking the connections that reads need.
+//   waits.WriteQueue keeps them from taking the connections that reads need.
 // - A member reaches another's albums or saves. A statement can only name a table through
 //   access.stet.
 
@@ -50,7 +50,10 @@ import ./custody
 import ./database
 import ./photos
 import ./saved
-import ./turns
+import ./waits
+
+// The pool and the queue of writes are both given this, so that they agree.
+const default_connections = 16
 
 fn add_routes(edit router: http.Router<Text>) {
   accounts.add_routes(edit router)
@@ -61,7 +64,8 @@ fn add_routes(edit router: http.Router<Text>) {
   router.health("/healthz", () => true)
 }
 
-// HOSTS lists the names that the server answers to, and DATABASE_URL names the database.
+// HOSTS lists the names that the server answers to, DATABASE_URL names the database, and SQL_POOL
+// says how many connections it may have to that.
 pub fn main() {
   system.private_file_modes()  // so that this machine's other users can't read what it saves
   host = settings.host("HOST") else "127.0.0.1"
@@ -74,7 +78,7 @@ pub fn main() {
   http_config = http.Config {
     max_body: 65_536,
     staff_role: Int(Role.operator),
-    time_limit: turns.write_time_limit,
+    time_limit: waits.write_time_limit,
   }
 
   // Check the settings first, since a migration can't be undone.
@@ -82,11 +86,10 @@ pub fn main() {
 
   // Writes are kept apart by the locks in turns.stet.
   var opened = db.open_from_settings(db.all_read_committed())
+  connections = settings.int("SQL_POOL", 1) else default_connections
+  opened.set_max_connections(connections)
   opened.migrate<database.Migrations>()
-  order = turns.WriteQueue {
-    connections: settings.int("SQL_POOL", 1) else 16,  // as the library reads it
-    max_body: http_config.max_body,
-  }
+  order = waits.WriteQueue { connections, max_body: http_config.max_body }
 
   // Up to four cores serve requests. They share what's created above, and the database's
   // connections. Each has its own copy of anything that's created inside this call.

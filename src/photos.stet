@@ -12,6 +12,7 @@ import ./custody { Choice, Held, Outcome }
 import ./saved
 import ./storage { OverAllowance }
 import ./units { Name, Paging, PhotoSize }
+import ./waits
 
 pub fn add_routes(edit router: http.Router<Text>) {
   router.query("GET /photos", list_photos)
@@ -19,9 +20,9 @@ pub fn add_routes(edit router: http.Router<Text>) {
   router.change("POST /photos", upload)
 
   // The room that these free may rescue thousands of smaller photos.
-  router.with(custody.handover_options, slow => {
-    slow.change("DELETE /photos/:id", delete_photo)
-    slow.change("PUT /photos/:id/size", correct_size)
+  router.with(waits.alone_options, alone => {
+    alone.change("DELETE /photos/:id", delete_photo)
+    alone.change("PUT /photos/:id/size", correct_size)
   })
 }
 

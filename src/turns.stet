@@ -9,13 +9,10 @@
 //
 // The callers in access.stet take a turn before anything is read, and it lasts until the commit.
 // Transactions are read committed, since a serializable one wouldn't see what it had waited for.
-import error
+// waits.stet says how long a write may wait for its turn, and where.
 import sql
-import tasks
 import server/auth { Owner }
 import server/db { Tx }
-import server/http
-import server/slots
 
 const everyone: Sql = "hashtext(current_schema() || ' turns')"
 
@@ -36,40 +33,4 @@ pub fn go_alone(edit tx: Tx, member: Owner?) -> Alone {
   if member is some(owner) { tx.lock(owner) }
   _ = tx.one<Bool>("select true from pg_advisory_xact_lock({everyone}) where {is_writing}")
   Alone {}
-}
-
-// ## Waiting
-
-// The server's time limit. It's twice a handover's, so that a write outlasts those ahead of it.
-pub const write_time_limit = 10m
-
-// A read waits for no write, so it has the library's usual limit.
-const read_time_limit = 30s
-
-// A write holds a connection while it waits for its turn. So only some are let in at once, and the
-// rest wait here, which leaves connections for reads. Refusals come in the usual order.
-pub data WriteQueue { connections: Int, max_body: Size }
-
-pub WriteQueue is http.Order<Text> {
-  fn answer(self, edit arrived: http.Arrived<Text>, steps: http.OrderSteps<Text>) -> http.Response {
-    arrived.require_path()
-    route = arrived.require_route()
-    if not route.writes or arrived.caller() is none {
-      return tasks.limit_waits(read_time_limit, () => arrived.run(steps, route))
-    }
-
-    // A client that's slow to send its body mustn't take up a place. `run` refuses a bad one.
-    arrived.read_body(steps, @max_body) catch _ { return arrived.run(steps, route) }
-
-    // Two of the connections are never used for transactions. A member's second place lets their
-    // next write begin while the last one's reply is being read.
-    places = max((@connections - 2) / 2, 1)
-    slots.run_when_free(
-      "writes",
-      () => places,
-      write_time_limit,
-      max_per_tenant: 2,
-      () => arrived.run(steps, route),
-    ) else fail error.unavailable("a write ran out of time before its turn")
-  }
 }
