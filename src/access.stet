@@ -49,16 +49,16 @@ pub Member is verbs.Caller<Text> {
   }
 }
 
-// A member whose request may pass photos on, and so runs alone.
-pub check Giver { pub readonly member: Member, pub readonly alone: Alone }
+// A member whose request runs alone, as it has to if it may pass photos on.
+pub check MemberAlone { pub readonly member: Member, pub readonly alone: Alone }
 
-pub Giver is verbs.Caller<Text> {
+pub MemberAlone is verbs.Caller<Text> {
   checks = ["member"]
 
-  fn admit(take by: SignedIn<Text>, _given: (), edit tx: Tx) -> Giver {
+  fn admit(take by: SignedIn<Text>, _given: (), edit tx: Tx) -> MemberAlone {
     owner = owner_of(by)
     alone = turns.go_alone(edit tx, owner)
-    Giver { member: find_member(edit tx, owner), alone }
+    MemberAlone { member: find_member(edit tx, owner), alone }
   }
 }
 
@@ -73,14 +73,14 @@ fn find_member(edit tx: Tx, take owner: auth.Owner) -> Member {
   Member { id, owner }
 }
 
-// The operator, in a request that changes an allowance or a size, and so runs alone.
-pub check Adjuster { pub readonly operator: Staff<Text>, pub readonly alone: Alone }
+// The operator, in a request that runs alone, as it has to if it changes an allowance or a size.
+pub check OperatorAlone { pub readonly operator: Staff<Text>, pub readonly alone: Alone }
 
-pub Adjuster is verbs.Caller<Text> {
+pub OperatorAlone is verbs.Caller<Text> {
   checks = []
 
-  fn admit(take by: Staff<Text>, _given: (), edit tx: Tx) -> Adjuster {
-    Adjuster { operator: by, alone: turns.go_alone(edit tx, none) }
+  fn admit(take by: Staff<Text>, _given: (), edit tx: Tx) -> OperatorAlone {
+    OperatorAlone { operator: by, alone: turns.go_alone(edit tx, none) }
   }
 }
 
@@ -136,7 +136,7 @@ pub fn Member.has_inherited(self) -> sql.Fragment<Photos> {
 }
 
 // It's for correcting a size, not for browsing.
-pub fn photos_for_operator(_adjuster: Adjuster) -> sql.Writable<Photos, sql.Everyone> {
+pub fn photos_for_operator(_caller: OperatorAlone) -> sql.Writable<Photos, sql.Everyone> {
   Photos.rows().where("{is_kept}")
 }
 

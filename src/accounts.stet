@@ -9,7 +9,7 @@ import server/http { Created, Staff }
 import server/row
 import server/row_ids { Id }
 import server/verbs { Verbs }
-import ./access { Accounts, Adjuster, Giver, Member }
+import ./access { Accounts, Member, MemberAlone, OperatorAlone }
 import ./custody { Choice, Held, Outcome }
 import ./storage
 import ./units { ByteCount, Name, Paging }
@@ -56,8 +56,8 @@ fn add_account(operator: Staff<Text>, edit tx: Tx, new: NewAccount) -> Created<A
 
 data NewAllowance is Json { allowance_bytes: ByteCount }
 
-fn set_allowance(adjuster: Adjuster, edit tx: Tx, id: Int, new: NewAllowance) -> Account {
-  accounts = access.accounts_for_operator(adjuster.operator)
+fn set_allowance(caller: OperatorAlone, edit tx: Tx, id: Int, new: NewAllowance) -> Account {
+  accounts = access.accounts_for_operator(caller.operator)
   if new.allowance_bytes < error.found(tx.find<Account>(accounts, id)).used_bytes {
     fail error.conflict("the account already uses more than that", code: "allowance_in_use")
   }
@@ -83,20 +83,20 @@ fn show_own_account(member: Member, edit tx: Tx) -> Account {
 data NewLimit is Json { inherit_limit_bytes: ByteCount }
 data LimitReply is Json { account: Flat<Account>, handed_over: Int }
 
-fn set_inherit_limit(giver: Giver, edit tx: Tx, new: NewLimit) -> LimitReply {
-  change_limit(edit tx, giver, new.inherit_limit_bytes)
+fn set_inherit_limit(caller: MemberAlone, edit tx: Tx, new: NewLimit) -> LimitReply {
+  change_limit(edit tx, caller, new.inherit_limit_bytes)
 }
 
-fn remove_inherit_limit(giver: Giver, edit tx: Tx) -> LimitReply {
-  change_limit(edit tx, giver, none)
+fn remove_inherit_limit(caller: MemberAlone, edit tx: Tx) -> LimitReply {
+  change_limit(edit tx, caller, none)
 }
 
-fn change_limit(edit tx: Tx, giver: Giver, limit: Int?) -> LimitReply {
-  member = giver.member
+fn change_limit(edit tx: Tx, caller: MemberAlone, limit: Int?) -> LimitReply {
+  member = caller.member
   tx.must_change("update {member.account()} set inherit_limit_bytes = {limit}")
   var handed_over = 0
   if storage.space_of(edit tx, member).left_in_limit is some(left) and left < 0 {
-    handed_over = custody.pass_on_inherited(edit tx, giver, excess: -left)
+    handed_over = custody.pass_on_inherited(edit tx, caller, excess: -left)
   }
 
   custody.rescue_for(edit tx, member.id)
@@ -104,10 +104,10 @@ fn change_limit(edit tx: Tx, giver: Giver, limit: Int?) -> LimitReply {
 }
 
 // The choice applies to the member's own uploads. The oldest photos find holders first.
-fn close_account(giver: Giver, edit tx: Tx, choice: Choice) -> Outcome {
-  member = giver.member
+fn close_account(caller: MemberAlone, edit tx: Tx, choice: Choice) -> Outcome {
+  member = caller.member
   held = tx.all<Held>("select * from {custody.held_by(member)} held order by id")
-  outcome = custody.give_up(edit tx, giver, held, choice.others)
+  outcome = custody.give_up(edit tx, caller, held, choice.others)
 
   still_saved = tx.all<Int>("select photo_id from {member.saves()}")
   _ = custody.drop_saves(edit tx, member, still_saved)

@@ -3,7 +3,7 @@ import json { Json }
 import sql { Row }
 import server/db { Tx }
 import server/http
-import ./access { Giver, Member }
+import ./access { Member, MemberAlone }
 import ./storage { room }
 import ./succession { Decision, Offer, Orphan }
 import ./turns { Alone }
@@ -30,7 +30,7 @@ pub fn held_by(member: Member) -> sql.Rows<Held> {
 
 // The member has to hold each of the photos. Those that are listed first get holders first. One
 // that they inherited is passed on whatever they choose, since its uploader let others keep it.
-pub fn give_up(edit tx: Tx, giver: Giver, photos: [Held], others: Others) -> Outcome {
+pub fn give_up(edit tx: Tx, caller: MemberAlone, photos: [Held], others: Others) -> Outcome {
   var withdrawn = List<Int>(), offered = List<Int>()
   for photo in photos {
     if others is :withdraw and not photo.is_inherited {
@@ -40,9 +40,9 @@ pub fn give_up(edit tx: Tx, giver: Giver, photos: [Held], others: Others) -> Out
     }
   }
 
-  _ = release(edit tx, giver.member, withdrawn, :withdraw)
-  unsaved = release(edit tx, giver.member, offered, :keep)
-  handed_over = find_holders(edit tx, giver.alone, offered)
+  _ = release(edit tx, caller.member, withdrawn, :withdraw)
+  unsaved = release(edit tx, caller.member, offered, :keep)
+  handed_over = find_holders(edit tx, caller.alone, offered)
   Outcome {
     handed_over,
     in_grace: offered.size - unsaved - handed_over,
@@ -96,15 +96,15 @@ pub fn lock_unheld(edit tx: Tx, photo_ids: [Int]) -> List<Int> {
 // Passes on what the member inherited until that has freed `excess` bytes, or all have been tried.
 // Returns how many photos went. Each goes straight to its next holder or stays, so none is put at
 // risk, and the member's saves and albums aren't touched.
-pub fn pass_on_inherited(edit tx: Tx, giver: Giver, excess: Int) -> Int {
-  member = giver.member
+pub fn pass_on_inherited(edit tx: Tx, caller: MemberAlone, excess: Int) -> Int {
+  member = caller.member
   photo_ids = tx.all<Int>("""
     select photo.id from {member.held_photos()} join {member.saves()} on save.photo_id = photo.id
     where {member.has_inherited()} order by willing, photo.id desc
     """)
   var handed_over = 0, freed = 0
   for batch in photo_ids.chunks(batch_size) {
-    decisions = decide(load_offers(edit tx, giver.alone, batch))
+    decisions = decide(load_offers(edit tx, caller.alone, batch))
     (count, bytes) = succession.just_enough(decisions, excess - freed)
     handed_over += save_handovers(edit tx, decisions[..count])
     freed += bytes

@@ -7,7 +7,7 @@ import server/http { Created }
 import server/row
 import server/row_ids { Id }
 import server/verbs { Verbs }
-import ./access { Adjuster, Giver, Member, Photos }
+import ./access { Member, MemberAlone, OperatorAlone, Photos }
 import ./custody { Choice, Held, Outcome }
 import ./saved
 import ./storage { OverAllowance }
@@ -55,8 +55,8 @@ fn upload(member: Member, edit tx: Tx, new: NewPhoto) -> Created<Photo> {
 }
 
 // Only its holder deletes a photo. Anyone else gets 404.
-fn delete_photo(giver: Giver, edit tx: Tx, id: Int, choice: Choice) -> Outcome {
-  photo = error.found(tx.find<Held>(custody.held_by(giver.member), id))
+fn delete_photo(caller: MemberAlone, edit tx: Tx, id: Int, choice: Choice) -> Outcome {
+  photo = error.found(tx.find<Held>(custody.held_by(caller.member), id))
   if photo.is_inherited and choice.others is :withdraw {
     fail error.conflict(
       "only its uploader can withdraw a photo, so use others=keep to pass it on",
@@ -64,8 +64,8 @@ fn delete_photo(giver: Giver, edit tx: Tx, id: Int, choice: Choice) -> Outcome {
     )
   }
 
-  outcome = custody.give_up(edit tx, giver, [photo], choice.others)
-  custody.rescue_for(edit tx, giver.member.id)
+  outcome = custody.give_up(edit tx, caller, [photo], choice.others)
+  custody.rescue_for(edit tx, caller.member.id)
   outcome
 }
 
@@ -74,14 +74,14 @@ data SizeReply is Json { id: Int, bytes: Int }
 data Charge is Row { bytes: PhotoSize, holder_id: Int? }
 
 // A photo never leaves its holder by this, even if it takes them over their inherit limit.
-fn correct_size(adjuster: Adjuster, edit tx: Tx, id: Int, new: NewSize) -> SizeReply {
-  photos = access.photos_for_operator(adjuster)
+fn correct_size(caller: OperatorAlone, edit tx: Tx, id: Int, new: NewSize) -> SizeReply {
+  photos = access.photos_for_operator(caller)
   before = error.found(tx.one<Charge>("select bytes, holder_id from {photos} where id = {id}"))
   growth = new.bytes - before.bytes
   tx.must_change("update {photos} set bytes = {new.bytes} where id = {id}")
 
   if before.holder_id is some(holder) {
-    accounts = access.accounts_for_operator(adjuster.operator)
+    accounts = access.accounts_for_operator(caller.operator)
     storage.charge(edit tx, accounts, holder, growth) catch OverAllowance { needed } {
       fail error.conflict(
         "account {holder} would need an allowance of {needed} bytes",
@@ -91,7 +91,7 @@ fn correct_size(adjuster: Adjuster, edit tx: Tx, id: Int, new: NewSize) -> SizeR
 
     if growth < 0 { custody.rescue_for(edit tx, holder) }
   } else if growth < 0 {
-    _ = custody.find_holders(edit tx, adjuster.alone, [id])
+    _ = custody.find_holders(edit tx, caller.alone, [id])
   }
 
   SizeReply { id, bytes: new.bytes }
