@@ -8,6 +8,7 @@ limits src/main.stet
   // One file says which rows a statement can reach. Plain SQL can reach any.
   only src/access may use server/tables
   only src/custody may use src/access.all_accounts, src/access.all_photos, src/access.all_saves
+  only src/turns may use src/access.unheld_photos
   nobody may use db.unchecked
 
   // A turn is taken once, as the caller is admitted. Taking another later could deadlock.

@@ -140,6 +140,11 @@ pub fn photos_for_operator(_caller: OperatorAlone) -> sql.Writable<Photos, sql.E
   Photos.rows().where("{is_kept}")
 }
 
+// These are anyone's, so package.stet lets only turns.stet call this, to lock them.
+pub fn unheld_photos() -> sql.Writable<Photos, sql.Everyone> {
+  Photos.rows().where("holder_id is null")
+}
+
 // ## Saves
 
 pub type Saves {}

@@ -8,8 +8,8 @@ import server/row
 import server/row_ids { Id }
 import server/verbs { Verbs }
 import ./access { Albums, Member, Photos }
-import ./custody
 import ./replies { Changed, changed }
+import ./turns
 import ./units { Name, Paging }
 
 const max_albums = 500
@@ -89,7 +89,7 @@ data Place is Json { position: Position? = none }
 // Adds a saved photo to the album, or moves it there. With no position, it goes last.
 fn place_photo(member: Member, edit tx: Tx, id: Int, photo_id: Int, place: Place) -> Changed {
   _ = error.found(tx.one<Int>("select id from {member.albums()} where id = {id}"))
-  _ = custody.lock_unheld(edit tx, [photo_id])
+  turns.lock_unheld(edit tx, [photo_id])
   _ = error.found(tx.one<Int>("select id from {member.saved_photos()} where id = {photo_id}"))
 
   other_keys = tx.all<Int>("""

@@ -75,22 +75,12 @@ fn release(edit tx: Tx, member: Member, photo_ids: [Int], others: Others) -> Int
 // Takes the photos out of the member's saves and albums. One that nobody has saved then goes at
 // once, since nobody is left who could take it over. Returns how many went.
 pub fn drop_saves(edit tx: Tx, member: Member, photo_ids: [Int]) -> Int {
-  _ = lock_unheld(edit tx, photo_ids)
+  turns.lock_unheld(edit tx, photo_ids)
   tx.execute("delete from {member.saves()} where photo_id = any({photo_ids})")
   tx.execute_and_count("""
     delete from {access.all_photos()} where id = any({photo_ids}) and holder_id is null
       and not exists (select 1 from {access.all_saves()} where save.photo_id = photo.id)
     """)
-}
-
-// A photo that has a holder stays as it is during anyone's turn. One that has none may be rescued
-// or dropped by another saver, or removed by the job, which takes no turn. So lock it before
-// writing it, or a save of it, or adding it to an album. Returns those that are still there with no
-// holder.
-pub fn lock_unheld(edit tx: Tx, photo_ids: [Int]) -> List<Int> {
-  tx.all<Int>(
-    "select id from {access.all_photos()} where id = any({photo_ids}) and holder_id is null for update"
-  )
 }
 
 // Passes on what the member inherited until that has freed `excess` bytes, or all have been tried.
@@ -131,7 +121,7 @@ pub fn rescue_for(edit tx: Tx, account_id: Int) {
     """)
   if offers.is_empty() { return }
 
-  still_there = Set.of(lock_unheld(edit tx, offers.map(offer => offer.photo_id)))
+  still_there = Set.of(turns.lock_and_list_unheld(edit tx, offers.map(offer => offer.photo_id)))
   decisions = decide(offers.filter(offer => still_there.has(offer.photo_id)))
   for batch in decisions.chunks(batch_size) { _ = save_handovers(edit tx, batch) }
 }

@@ -12,6 +12,7 @@ import ./access { Member, Photos }
 import ./custody
 import ./replies { Changed, changed }
 import ./storage
+import ./turns
 import ./units { Paging }
 
 const max_saved_photos = 20_000
@@ -112,7 +113,7 @@ fn save(member: Member, edit tx: Tx, id: Int, wish: Wish) -> Changed {
     _ = error.found(tx.one<Int>("select id from {member.catalog()} where id = {id}"))
     add(edit tx, member, id, wish.willing)
   } else {
-    _ = custody.lock_unheld(edit tx, [id])
+    turns.lock_unheld(edit tx, [id])
     tx.must_change("update {member.saves()} set willing = {wish.willing} where photo_id = {id}")
     if wish.willing { custody.rescue_for(edit tx, member.id) }
   }
