@@ -8,7 +8,7 @@ It takes a few minutes, so the gate doesn't run it. After `stet build`:
 import pathlib, sys
 
 sys.path.append(str(pathlib.Path(__file__).parent.parent / "test"))
-from support import add_photos, call, join, meanwhile, running_server, send, sql
+from support import add_photos, call, join, meanwhile, running_server, sql, timed_call
 
 PHOTOS, SAVERS, MEMBERS = 20_000, 100, 2000
 
@@ -26,11 +26,10 @@ def add_savers():
 
 def leave(ann, cy, photos):
     def save():
-        status, reply = send(cy, "PUT", f"/saved/{photos.pop()}", {"willing": True})
-        assert status in [200, 404], (status, reply)
+        call(cy, "PUT", f"/saved/{photos.pop()}", {"willing": True}, [200, 404])
 
     with meanwhile([save], 2) as times:
-        outcome = call(ann, "DELETE", "/me?others=keep")
+        outcome = timed_call(ann, "DELETE", "/me?others=keep")
     print(f"{max(times):6.2f} s  the longest save")
     assert outcome == {"handed_over": PHOTOS, "in_grace": 0, "removed": 0}, outcome
 

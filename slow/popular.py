@@ -9,33 +9,32 @@ import contextlib, pathlib, sys, threading, time
 from concurrent.futures import ThreadPoolExecutor
 
 sys.path.append(str(pathlib.Path(__file__).parent.parent / "test"))
-from support import ADMIN, call, join, running_server, sql
+from support import OPERATOR, call, join, running_server, sql, timed_call
 
 PHOTOS, FANS, BYSTANDERS = 20_000, 100, 4
 
 
 def add_popular_member():
-    """Returns the token of a new member. Each fan has saved all their photos, but has no room."""
-    token = join("popular", PHOTOS)
-    holder = call(token, "GET", "/me", quiet=True)["id"]
+    """Returns a new member. Each fan has saved all their photos, but has no room."""
+    holder = join("popular", PHOTOS)
     sql(f"""
         insert into photo (title, bytes, uploader_id, holder_id)
-          select 'popular', 1, {holder}, {holder} from generate_series(1, {PHOTOS});
-        update account set used_bytes = {PHOTOS} where id = {holder};
+          select 'popular', 1, {holder.id}, {holder.id} from generate_series(1, {PHOTOS});
+        update account set used_bytes = {PHOTOS} where id = {holder.id};
         insert into save (member_id, photo_id, willing)
           select account.id, photo.id, true from account, photo
-          where name in ('fan', 'popular') and holder_id = {holder} order by 1, 2;
+          where name in ('fan', 'popular') and holder_id = {holder.id} order by 1, 2;
         analyze account, photo, save, album, entry""")
-    return token
+    return holder
 
 
 @contextlib.contextmanager
 def while_others_upload():
     done = threading.Event()
 
-    def upload(token):
+    def upload(member):
         while not done.wait(0.5):
-            call(token, "POST", "/photos", {"title": "x", "bytes": 1}, 201, quiet=True)
+            call(member, "POST", "/photos", {"title": "x", "bytes": 1}, [201])
 
     with ThreadPoolExecutor(BYSTANDERS) as pool:
         uploads = [pool.submit(upload, join("bystander", 10**6)) for _ in range(BYSTANDERS)]
@@ -50,8 +49,8 @@ def while_others_upload():
 def withdraw_everything(fan):
     leaver = add_popular_member()
     with while_others_upload():
-        assert call(leaver, "DELETE", "/me?others=withdraw")["removed"] == PHOTOS
-        assert call(fan, "GET", "/saved")["items"] == []
+        assert timed_call(leaver, "DELETE", "/me?others=withdraw")["removed"] == PHOTOS
+        assert timed_call(fan, "GET", "/saved")["items"] == []
 
         deadline = time.time() + 300
         while sql("select count(*) from photo where title = 'popular'") != "0":
@@ -61,32 +60,32 @@ def withdraw_everything(fan):
 
 def rescue_one_at_a_time(fan):
     """The fan has room for one of the photos in grace, and deleting that makes room for the next."""
-    leaver = add_popular_member()
+    leaver, allowance = add_popular_member(), f"/accounts/{fan.id}/allowance"
     with while_others_upload():
-        assert call(leaver, "DELETE", "/me?others=keep")["in_grace"] == PHOTOS
-        first = call(fan, "GET", "/saved/at-risk")["items"][0]["id"]
-        assert call(ADMIN, "PUT", "/accounts/1/allowance", {"allowance_bytes": 1})["used_bytes"] == 1
+        assert timed_call(leaver, "DELETE", "/me?others=keep")["in_grace"] == PHOTOS
+        first = timed_call(fan, "GET", "/saved/at-risk")["items"][0]["id"]
+        assert timed_call(OPERATOR, "PUT", allowance, {"allowance_bytes": 1})["used_bytes"] == 1
 
         began = time.time()
         for photo in range(first, first + 5):
-            call(fan, "DELETE", f"/photos/{photo}?others=keep")
+            timed_call(fan, "DELETE", f"/photos/{photo}?others=keep")
         assert time.time() - began < 5, "deleting a photo is slow"
 
-        raised = call(ADMIN, "PUT", "/accounts/1/allowance", {"allowance_bytes": PHOTOS})
+        raised = timed_call(OPERATOR, "PUT", allowance, {"allowance_bytes": PHOTOS})
         assert raised["used_bytes"] == PHOTOS - 5
 
 
 def lower_limit(fan):
     """Each of the fan's photos is offered to the other fans, but none of them has room."""
     with while_others_upload():
-        reply = call(fan, "PUT", "/me/inherit-limit", {"inherit_limit_bytes": 0})
+        reply = timed_call(fan, "PUT", "/me/inherit-limit", {"inherit_limit_bytes": 0})
         assert (reply["handed_over"], reply["inherited_bytes"]) == (0, PHOTOS - 5), reply
 
 
 def leave_as_heir(fan):
     """The fan has inherited all that they hold, so each photo is offered to the other fans."""
     with while_others_upload():
-        outcome = call(fan, "DELETE", "/me?others=withdraw")
+        outcome = timed_call(fan, "DELETE", "/me?others=withdraw")
         assert outcome == {"handed_over": 0, "in_grace": PHOTOS - 5, "removed": 0}, outcome
 
 

@@ -3,7 +3,7 @@
 import collections, math, random, time
 from concurrent.futures import ThreadPoolExecutor
 
-from support import ADMIN, PORT, call, join, running_server, send, sql
+from support import OPERATOR, call, join, running_server, send, sql
 
 MEMBERS, STEPS = 8, 250
 
@@ -35,41 +35,37 @@ class Member:
         self.join()
 
     def join(self):
-        self.token, self.own_uploads, self.most_inherited = join("member", 8), set(), math.inf
-        self.id = call(self.token, "GET", "/me", quiet=True)["id"]
-        self.album = call(self.token, "POST", "/albums", {"title": "x"}, 201, quiet=True)["id"]
-
-    def send(self, method, path, body, allowed, token=None):
-        status, reply = send(token or self.token, method, path, body, PORT + self.random.randrange(2))
-        assert status in allowed, (method, path, body, status, reply)
-        return reply if status < 300 else None
+        self.account, self.own_uploads, self.most_inherited = join("member", 8), set(), math.inf
+        self.album = call(self.account, "POST", "/albums", {"title": "x"}, [201])["id"]
 
     def save(self, photo, willing):
         path = f"/saved/{photo}"
-        status, reply = send(self.token, "PUT", path, {"willing": willing}, PORT + self.random.randrange(2))
+        status, reply = send(self.account, "PUT", path, {"willing": willing})
         if status == 409 and reply["code"] == "already_done":
             # It was saved, and then withdrawn before the reply was read.
-            self.send("GET", path, None, [404])
+            call(self.account, "GET", path, allowed=[404])
         else:
             assert status in [200, 404], (path, status, reply)
 
     def delete(self, photo, others):
         """Nobody else can take a photo from its holder, so the answer is certain."""
-        is_refused = others == "withdraw" and photo not in self.own_uploads
-        reply = self.send("DELETE", f"/photos/{photo}?others={others}", None, [409 if is_refused else 200])
-        self.tally.update(reply or {})
+        path = f"/photos/{photo}?others={others}"
+        if others == "withdraw" and photo not in self.own_uploads:
+            call(self.account, "DELETE", path, allowed=[409])
+        else:
+            self.tally.update(call(self.account, "DELETE", path))
 
     def change_limit(self, limit):
         if limit is None:
-            self.send("DELETE", "/me/inherit-limit", None, [200])
+            call(self.account, "DELETE", "/me/inherit-limit")
             self.most_inherited = math.inf
         else:
-            reply = self.send("PUT", "/me/inherit-limit", {"inherit_limit_bytes": limit}, [200])
+            reply = call(self.account, "PUT", "/me/inherit-limit", {"inherit_limit_bytes": limit})
             self.most_inherited = max(limit, reply["inherited_bytes"])
             return reply["handed_over"]
 
     def check_limit(self):
-        assert self.send("GET", "/me", None, [200])["inherited_bytes"] <= self.most_inherited
+        assert call(self.account, "GET", "/me")["inherited_bytes"] <= self.most_inherited
 
     def push_away(self, photos):
         """Lowers and removes the limit by turns. Returns how many photos that passed on."""
@@ -77,7 +73,7 @@ class Member:
         for _ in range(10):
             handed_over += self.change_limit(self.random.randrange(3))
             self.check_limit()
-            saved = self.send("GET", "/saved", None, [200])["items"]
+            saved = call(self.account, "GET", "/saved")["items"]
             assert {photo["id"] for photo in saved if photo["status"] != "at_risk"} == photos, saved
             self.change_limit(None)
         return handed_over
@@ -88,27 +84,28 @@ class Member:
             self.change_limit(pick.choice([None, None, None, 0, 0, 2, 5]))
         self.check_limit()
 
-        saved = self.send("GET", "/saved", None, [200])["items"]
+        saved = call(self.account, "GET", "/saved")["items"]
         held = [photo["id"] for photo in saved if photo["status"] == "charged_to_you"]
         photo = pick.choice(self.uploads[-4:] + [photo["id"] for photo in saved[:4]])
         others = "keep" if pick.randrange(6) else "withdraw"
         kind = pick.randrange(40)
         if kind < 6:
             body = {"title": "x", "bytes": pick.randint(1, 5)}
-            if reply := self.send("POST", "/photos", body, [201, 409]):
+            reply = call(self.account, "POST", "/photos", body, [201, 409])
+            if "error" not in reply:
                 self.uploads.append(reply["id"])
                 self.own_uploads.add(reply["id"])
         elif kind < 22:
             self.save(photo, pick.random() < 0.5)
         elif kind < 25:
-            self.send("DELETE", f"/saved/{photo}", None, [204, 404, 409])
+            call(self.account, "DELETE", f"/saved/{photo}", allowed=[204, 404, 409])
         elif kind < 28:
-            self.send("PUT", f"/albums/{self.album}/photos/{photo}", {"position": 1}, [200, 404])
+            call(self.account, "PUT", f"/albums/{self.album}/photos/{photo}", {"position": 1}, [200, 404])
         elif kind < 32:
             body = {"allowance_bytes": pick.randrange(14)}
-            self.send("PUT", f"/accounts/{self.id}/allowance", body, [200, 409], ADMIN)
+            call(OPERATOR, "PUT", f"/accounts/{self.account.id}/allowance", body, [200, 409])
         elif kind == 32:
-            self.tally.update(self.send("DELETE", f"/me?others={others}", None, [200]))
+            self.tally.update(call(self.account, "DELETE", f"/me?others={others}"))
             self.join()
         elif held:
             self.delete(pick.choice(held), others)
@@ -135,11 +132,11 @@ def push_photos_around(pool):
     """Four new members have saved the same photos, and all keep passing them to each other."""
     members, leaver = [Member(seed, []) for seed in range(4)], join("leaver", 12)
     body = {"title": "x", "bytes": 1}
-    photos = {call(leaver, "POST", "/photos", body, 201, quiet=True)["id"] for _ in range(12)}
+    photos = {call(leaver, "POST", "/photos", body, [201])["id"] for _ in range(12)}
     for member in members:
         for photo in photos:
             member.save(photo, True)
-    assert call(leaver, "DELETE", "/me?others=keep", quiet=True)["handed_over"] == 12
+    assert call(leaver, "DELETE", "/me?others=keep")["handed_over"] == 12
 
     handed_over = sum(pool.map(lambda member: member.push_away(photos), members))
     print({"passed on by limits": handed_over})
@@ -152,7 +149,7 @@ def correct_sizes(pool):
     That may take a member over their limit, so it's kept apart from the steps that check limits."""
     members, leaver = [Member(seed, []) for seed in range(4)], join("leaver", 24)
     body = {"title": "x", "bytes": 2}
-    photos = [call(leaver, "POST", "/photos", body, 201, quiet=True)["id"] for _ in range(12)]
+    photos = [call(leaver, "POST", "/photos", body, [201])["id"] for _ in range(12)]
     for member in members:
         for photo in photos:
             member.save(photo, True)
@@ -161,22 +158,22 @@ def correct_sizes(pool):
         accepted = 0
         for step in range(60):
             photo, size = member.random.choice(photos), {"bytes": member.random.randint(1, 6)}
-            accepted += bool(member.send("PUT", f"/photos/{photo}/size", size, [200, 409], ADMIN))
+            accepted += "error" not in call(OPERATOR, "PUT", f"/photos/{photo}/size", size, [200, 409])
             if step % 4 == 0:
                 member.change_limit(member.random.choice([None, 2, 5]))
-            saved = member.send("GET", "/saved", None, [200])["items"]
+            saved = call(member.account, "GET", "/saved")["items"]
             assert [photo["id"] for photo in saved] == photos[::-1], saved
         return accepted
 
     plays = [pool.submit(play, member) for member in members]
-    call(leaver, "DELETE", "/me?others=keep", quiet=True)
+    call(leaver, "DELETE", "/me?others=keep")
     check_rules_during(plays)
     accepted = sum(each.result() for each in plays)
     print({"sizes corrected": accepted})
     assert 0 < accepted < 4 * 60
 
 
-with running_server(), running_server(PORT + 1), ThreadPoolExecutor(MEMBERS) as pool:
+with running_server(), running_server(), ThreadPoolExecutor(MEMBERS) as pool:
     uploads = [0]
     plays = [pool.submit(Member(seed, uploads).play) for seed in range(MEMBERS)]
     check_rules_during(plays)

@@ -7,6 +7,6 @@ ALBUM_SIZE, ALBUMS = 1000, 25
 with running_server():
     ann, cy = join("ann", ALBUM_SIZE), join("cy", 10**6)
     photos = add_photos(ann, ALBUM_SIZE)
-    with meanwhile([lambda: call(cy, "POST", "/photos", {"title": "x", "bytes": 1}, 201, quiet=True)], 0.1):
+    with meanwhile([lambda: call(cy, "POST", "/photos", {"title": "x", "bytes": 1}, [201])], 0.1):
         for _ in range(ALBUMS):
             fill_album(ann, photos, 6)

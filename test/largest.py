@@ -4,48 +4,48 @@ an heir with a full quota of inherited photos lowers their limit, and a correcte
 many."""
 import contextlib, threading
 
-from support import ADMIN, call, join, running_server, sql
+from support import OPERATOR, call, join, running_server, sql, timed_call
 
 PHOTOS, ALBUMS, ALBUM_SIZE, HEIRS, FANS = 20_000, 500, 1000, 5, 20_000
 
 
-def fill():
-    """Account 1 holds every photo, each heir has saved them all, and the fans have saved photo 1."""
+def fill(ann, heirs):
+    """Ann holds every photo, each heir has saved them all, and the fans have saved photo 1."""
     sql(f"""
         insert into photo (title, bytes, uploader_id, holder_id)
-          select repeat('📷', 200), 1, 1, 1 from generate_series(1, {PHOTOS});
-        update account set used_bytes = {PHOTOS} where id = 1;
+          select repeat('📷', 200), 1, {ann.id}, {ann.id} from generate_series(1, {PHOTOS});
+        update account set used_bytes = {PHOTOS} where id = {ann.id};
         insert into save (member_id, photo_id, willing)
-          select member, photo.id, true from generate_series(1, {1 + HEIRS}) member, photo order by 1;
+          select member, photo.id, true from generate_series({ann.id}, {heirs[-1].id}) member, photo order by 1;
         insert into account (name, allowance_bytes) select 'fan', 0 from generate_series(1, {FANS});
         insert into save (member_id, photo_id, willing) select id, 1, true from account where name = 'fan';
         analyze account, photo, save, album, entry""")
     sql(f"""
-        insert into album (member_id, title) select 1, repeat('📷', 200) from generate_series(1, {ALBUMS});
+        insert into album (member_id, title) select {ann.id}, repeat('📷', 200) from generate_series(1, {ALBUMS});
         insert into entry (member_id, album_id, photo_id, sort_key)
-          select 1, id, n, n from album, generate_series(1, {ALBUM_SIZE}) n;
+          select {ann.id}, id, n, n from album, generate_series(1, {ALBUM_SIZE}) n;
         analyze account, photo, save, album, entry""")
 
 
 def check_quotas(ann):
     def refusal(method, path, body):
-        return call(ann, method, path, body, 409)["code"]
+        return timed_call(ann, method, path, body, [409])["code"]
 
     assert refusal("POST", "/photos", {"title": "x", "bytes": 1}) == "too_many_saved"
     assert refusal("POST", "/albums", {"title": "x"}) == "too_many_albums"
     assert refusal("PUT", f"/albums/1/photos/{PHOTOS}", {}) == "album_full"
-    assert call(ann, "GET", "/me")["used_bytes"] == PHOTOS
+    assert timed_call(ann, "GET", "/me")["used_bytes"] == PHOTOS
 
 
 def use_each_route(ann):
     for path in ["/photos", "/saved", "/albums"]:
-        assert len(call(ann, "GET", path)["items"]) == 100
-    moved = call(ann, "PUT", f"/albums/1/photos/{ALBUM_SIZE}", {"position": 1})
+        assert len(timed_call(ann, "GET", path)["items"]) == 100
+    moved = timed_call(ann, "PUT", f"/albums/1/photos/{ALBUM_SIZE}", {"position": 1})
     assert [photo["id"] for photo in moved["photos"]] == [ALBUM_SIZE, *range(1, ALBUM_SIZE)]
-    call(ann, "PUT", "/albums/1/cover", {"photo_id": 1})
-    assert call(ann, "DELETE", "/photos/1?others=withdraw")["removed"] == 1
-    assert call(ann, "GET", "/albums/1")["cover_photo_id"] == ALBUM_SIZE
-    call(ann, "DELETE", "/albums/2", status=204)
+    timed_call(ann, "PUT", "/albums/1/cover", {"photo_id": 1})
+    assert timed_call(ann, "DELETE", "/photos/1?others=withdraw")["removed"] == 1
+    assert timed_call(ann, "GET", "/albums/1")["cover_photo_id"] == ALBUM_SIZE
+    timed_call(ann, "DELETE", "/albums/2", allowed=[204])
 
 
 @contextlib.contextmanager
@@ -56,7 +56,7 @@ def while_writing(accounts, allowance):
     def meddle(account):
         try:
             while not done.wait(0.05):
-                call(ADMIN, "PUT", f"/accounts/{account}/allowance", {"allowance_bytes": allowance}, quiet=True)
+                call(OPERATOR, "PUT", f"/accounts/{account.id}/allowance", {"allowance_bytes": allowance})
         except AssertionError as failure:
             failures.append(failure)
 
@@ -73,78 +73,83 @@ def while_writing(accounts, allowance):
     assert not failures, failures
 
 
+def count_shared_out(savers, turn):
+    """How many photos are with the right saver, if each took 3,000. `turn` counts photos from 0."""
+    ids = [saver.id for saver in savers]
+    return int(sql(f"select count(*) from photo where holder_id = (array{ids})[1 + ({turn}) / 3000]"))
+
+
 def close_under_load(ann, heirs):
-    with while_writing(range(2, 2 + HEIRS), 3000):
-        outcome = call(ann, "DELETE", "/me?others=keep")
+    with while_writing(heirs, 3000):
+        outcome = timed_call(ann, "DELETE", "/me?others=keep")
 
     assert outcome == {"handed_over": 15_000, "in_grace": 4999, "removed": 0}, outcome
-    assert sql("select count(*) from photo where holder_id = 2 + (id - 2) / 3000") == "15000"
-    assert call(heirs[0], "GET", "/saved/at-risk")["items"][0]["id"] == 15_002
-    assert call(ADMIN, "PUT", "/accounts/2/allowance", {"allowance_bytes": 10**15})["used_bytes"] == 7999
+    assert count_shared_out(heirs, "id - 2") == 15_000
+    assert timed_call(heirs[0], "GET", "/saved/at-risk")["items"][0]["id"] == 15_002
+    raised = timed_call(OPERATOR, "PUT", f"/accounts/{heirs[0].id}/allowance", {"allowance_bytes": 10**15})
+    assert raised["used_bytes"] == 7999
 
 
 def close_as_heir(heir):
     """The heir fills their quota with an upload, and the other heirs have no room for the rest."""
-    call(heir, "POST", "/photos", {"title": "x", "bytes": 1}, 201)
-    assert call(heir, "DELETE", "/photos/2?others=withdraw", status=409)["code"] == "not_the_uploader"
-    outcome = call(heir, "DELETE", "/me?others=withdraw")
+    timed_call(heir, "POST", "/photos", {"title": "x", "bytes": 1}, [201])
+    assert timed_call(heir, "DELETE", "/photos/2?others=withdraw", allowed=[409])["code"] == "not_the_uploader"
+    outcome = timed_call(heir, "DELETE", "/me?others=withdraw")
     assert outcome == {"handed_over": 0, "in_grace": 7999, "removed": 1}, outcome
 
 
-def set_limit(token, limit):
-    reply = call(token, "PUT", "/me/inherit-limit", {"inherit_limit_bytes": limit})
+def set_limit(member, limit):
+    reply = timed_call(member, "PUT", "/me/inherit-limit", {"inherit_limit_bytes": limit})
     return reply["handed_over"], reply["inherited_bytes"]
 
 
 def lower_limit_under_load():
     """The other savers' limits have room for three quarters of what the heir holds."""
     heir, savers = join("saver", 10**15), [join("saver", 10**15) for _ in range(HEIRS)]
-    holder = call(heir, "GET", "/me", quiet=True)["id"]
     sql(f"""
         insert into photo (title, bytes, holder_id)
-          select repeat('📷', 200), 1, {holder} from generate_series(1, {PHOTOS});
-        update account set used_bytes = {PHOTOS} where id = {holder};
-        update account set inherit_limit_bytes = 3000 where id > {holder};
+          select repeat('📷', 200), 1, {heir.id} from generate_series(1, {PHOTOS});
+        update account set used_bytes = {PHOTOS} where id = {heir.id};
+        update account set inherit_limit_bytes = 3000 where id > {heir.id};
         insert into save (member_id, photo_id, willing)
           select account.id, photo.id, true from account, photo
-          where name = 'saver' and holder_id = {holder} order by 1;
+          where name = 'saver' and holder_id = {heir.id} order by 1;
         analyze account, photo, save, album, entry""")
 
-    with while_writing(range(holder + 1, holder + 1 + HEIRS), 10**15):
+    with while_writing(savers, 10**15):
         assert set_limit(heir, 0) == (15_000, 5000)
 
     # The newest went first, to the earliest saver.
     newest = sql("select max(id) from photo")
-    assert sql(f"select count(*) from photo where holder_id = {holder} + 1 + ({newest} - id) / 3000") == "15000"
-    assert call(heir, "GET", "/saved/at-risk")["items"] == []
+    assert count_shared_out(savers, f"{newest} - id") == 15_000
+    assert timed_call(heir, "GET", "/saved/at-risk")["items"] == []
 
     # The first saver takes the rest, and then the heir's limit keeps what they give up in grace.
-    assert call(savers[0], "DELETE", "/me/inherit-limit")["inherited_bytes"] == 3000
+    assert timed_call(savers[0], "DELETE", "/me/inherit-limit")["inherited_bytes"] == 3000
     assert set_limit(heir, 0) == (5000, 0)
-    assert call(savers[0], "DELETE", "/me?others=keep")["in_grace"] == 8000
-    assert call(heir, "GET", "/saved/at-risk")["items"][0]["bytes_over_limit"] == 1
-    assert call(heir, "DELETE", "/me/inherit-limit")["inherited_bytes"] == 8000
+    assert timed_call(savers[0], "DELETE", "/me?others=keep")["in_grace"] == 8000
+    assert timed_call(heir, "GET", "/saved/at-risk")["items"][0]["bytes_over_limit"] == 1
+    assert timed_call(heir, "DELETE", "/me/inherit-limit")["inherited_bytes"] == 8000
 
 
 def set_size(photo, size):
-    assert call(ADMIN, "PUT", f"/photos/{photo}/size", {"bytes": size}) == {"id": photo, "bytes": size}
+    assert timed_call(OPERATOR, "PUT", f"/photos/{photo}/size", {"bytes": size}) == {"id": photo, "bytes": size}
 
 
 def correct_sizes_under_load():
     """One photo fills a member's allowance, and the rest of their quota of saves waits in grace."""
     member = join("member", 10**15)
-    account = call(member, "GET", "/me", quiet=True)["id"]
-    own = call(member, "POST", "/photos", {"title": "x", "bytes": 1}, 201)["id"]
+    own = timed_call(member, "POST", "/photos", {"title": "x", "bytes": 1}, [201])["id"]
     set_size(own, 10**15)
     sql(f"""
         insert into photo (title, bytes, grace_ends_at)
           select repeat('📷', 200), 1, now() + '1 day' from generate_series(2, {PHOTOS});
-        insert into save (member_id, photo_id, willing) select {account}, id, true from photo where id > {own};
+        insert into save (member_id, photo_id, willing) select {member.id}, id, true from photo where id > {own};
         analyze account, photo, save, album, entry""")
 
-    with while_writing([account], 10**15):
+    with while_writing([member], 10**15):
         set_size(own, 1)
-    rescuer = call(member, "GET", "/me")
+    rescuer = timed_call(member, "GET", "/me")
     assert (rescuer["used_bytes"], rescuer["inherited_bytes"]) == (PHOTOS, PHOTOS - 1), rescuer
 
 
@@ -163,7 +168,7 @@ def shrink_popular_photo():
 
 with running_server():
     ann, heirs = join("ann", 10**15), [join("heir", 3000) for _ in range(HEIRS)]
-    fill()
+    fill(ann, heirs)
     check_quotas(ann)
     use_each_route(ann)
     close_under_load(ann, heirs)

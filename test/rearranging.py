@@ -10,7 +10,7 @@ with running_server():
     ann, pick = join("ann", ALBUM_SIZE), random.Random(1)
     photos = add_photos(ann, ALBUM_SIZE)
     album, cover = fill_album(ann, photos, 1), pick.choice(photos)
-    call(ann, "PUT", f"/albums/{album}/cover", {"photo_id": cover}, quiet=True)
+    call(ann, "PUT", f"/albums/{album}/cover", {"photo_id": cover})
 
     def move(in_flight):
         places = {photo: {"position": pick.randint(1, ALBUM_SIZE)} for photo in pick.sample(photos, MOVES)}

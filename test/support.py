@@ -1,9 +1,12 @@
 """What the scripts share: running the built server, calling it, and reading its database."""
-import collections, contextlib, json, os, signal, subprocess, threading, time, urllib.error, urllib.request
+import collections, contextlib, json, os, random, signal, subprocess, threading, time, urllib.error, urllib.request
 from concurrent.futures import ThreadPoolExecutor
 
-ADMIN = "the operator's token for this script"
-PORT = int(os.environ["PORT"])
+# `id` is that of a member's account. The operator has none.
+Caller = collections.namedtuple("Caller", "id token")
+OPERATOR = Caller(None, "the operator's token for this script")
+
+running_ports = []
 
 
 def sql(statements):
@@ -11,11 +14,12 @@ def sql(statements):
     return subprocess.run(command, check=True, stdout=subprocess.PIPE, text=True).stdout.strip()
 
 
-def send(token, method, path, body=None, port=PORT):
-    """Returns the reply's status and its JSON."""
-    headers = {"authorization": f"Bearer {token}", "content-type": "application/json"}
+def send(caller, method, path, body=None):
+    """Picks one of the running copies of the server. Returns its reply's status and JSON."""
+    headers = {"authorization": f"Bearer {caller.token}", "content-type": "application/json"}
     data = None if body is None else json.dumps(body).encode()
-    request = urllib.request.Request(f"http://127.0.0.1:{port}{path}", data, headers, method=method)
+    url = f"http://127.0.0.1:{random.choice(running_ports)}{path}"
+    request = urllib.request.Request(url, data, headers, method=method)
     try:
         reply = urllib.request.urlopen(request, timeout=300)
     except urllib.error.HTTPError as refusal:
@@ -24,38 +28,40 @@ def send(token, method, path, body=None, port=PORT):
     return reply.status, json.loads(text) if text else None
 
 
-def call(token, method, path, body=None, status=200, quiet=False):
+def call(caller, method, path, body=None, allowed=(200,)):
+    """Returns the reply's JSON. Its status has to be one of those allowed."""
+    status, reply = send(caller, method, path, body)
+    assert status in allowed, (method, path, body, status, reply)
+    return reply
+
+
+def timed_call(caller, method, path, body=None, allowed=(200,)):
     began = time.time()
-    got, reply = send(token, method, path, body)
-    if not quiet:
-        print(f"{time.time() - began:6.2f} s  {method} {path} {got}", flush=True)
-    assert got == status, (method, path, got, reply)
+    reply = call(caller, method, path, body, allowed)
+    print(f"{time.time() - began:6.2f} s  {method} {path}", flush=True)
     return reply
 
 
 def join(name, allowance):
-    body = {"name": name, "allowance_bytes": allowance}
-    account = call(ADMIN, "POST", "/accounts", body, 201, quiet=True)["id"]
-    return call(ADMIN, "POST", f"/accounts/{account}/token", status=201, quiet=True)["token"]
+    account = call(OPERATOR, "POST", "/accounts", {"name": name, "allowance_bytes": allowance}, [201])["id"]
+    return Caller(account, call(OPERATOR, "POST", f"/accounts/{account}/token", allowed=[201])["token"])
 
 
-def add_photos(token, count):
+def add_photos(member, count):
     """Gives the member that many more uploads of a byte each, and returns their ids."""
-    member = call(token, "GET", "/me", quiet=True)["id"]
     return [int(photo) for photo in sql(f"""
-        update account set used_bytes = used_bytes + {count} where id = {member};
+        update account set used_bytes = used_bytes + {count} where id = {member.id};
         with added as (
           insert into photo (title, bytes, uploader_id, holder_id)
-            select 'x', 1, {member}, {member} from generate_series(1, {count}) returning id)
+            select 'x', 1, {member.id}, {member.id} from generate_series(1, {count}) returning id)
         insert into save (member_id, photo_id, willing)
-          select {member}, id, true from added returning photo_id""").split()]
+          select {member.id}, id, true from added returning photo_id""").split()]
 
 
-def place_all(token, album, places, in_flight, ports=(PORT,)):
-    """Sends each photo's body, to the ports by turns. Returns how long that took."""
+def place_all(member, album, places, in_flight):
+    """Sends each photo's body. Returns how long that took."""
     def place(photo):
-        path = f"/albums/{album}/photos/{photo}"
-        return send(token, "PUT", path, places[photo], ports[photo % len(ports)])[0]
+        return send(member, "PUT", f"/albums/{album}/photos/{photo}", places[photo])[0]
 
     began = time.time()
     with ThreadPoolExecutor(in_flight) as pool:
@@ -66,18 +72,18 @@ def place_all(token, album, places, in_flight, ports=(PORT,)):
     return took
 
 
-def check_album(token, album, photos):
+def check_album(member, album, photos):
     """The album has to have each of the photos once. Returns its cover."""
-    shown = call(token, "GET", f"/albums/{album}", quiet=True)
+    shown = call(member, "GET", f"/albums/{album}")
     assert sorted(photo["id"] for photo in shown["photos"]) == photos
     assert [photo["position"] for photo in shown["photos"]] == list(range(1, len(photos) + 1))
     return shown["cover_photo_id"]
 
 
-def fill_album(token, photos, in_flight, ports=(PORT,)):
-    album = call(token, "POST", "/albums", {"title": "x"}, 201, quiet=True)["id"]
-    place_all(token, album, {photo: {} for photo in photos}, in_flight, ports)
-    check_album(token, album, photos)
+def fill_album(member, photos, in_flight):
+    album = call(member, "POST", "/albums", {"title": "x"}, [201])["id"]
+    place_all(member, album, {photo: {} for photo in photos}, in_flight)
+    check_album(member, album, photos)
     return album
 
 
@@ -112,10 +118,13 @@ def wait_until_up(port):
 
 
 @contextlib.contextmanager
-def running_server(port=PORT):
-    environment = {**os.environ, "ADMIN_TOKEN": ADMIN, "PORT": str(port)}
+def running_server():
+    """Starts a copy of the server, on the port after those that are running."""
+    port = int(os.environ["PORT"]) + len(running_ports)
+    environment = {**os.environ, "ADMIN_TOKEN": OPERATOR.token, "PORT": str(port)}
     with open(f"server-{port}.log", "w") as log:
         server = subprocess.Popen([os.environ["PROGRAM"]], env=environment, stderr=log)
+    running_ports.append(port)
     try:
         wait_until_up(port)
         yield
@@ -123,5 +132,6 @@ def running_server(port=PORT):
         subprocess.run(f"grep -v audit: server-{port}.log | tail -20", shell=True)
         raise
     finally:
+        running_ports.remove(port)
         server.send_signal(signal.SIGTERM)
         server.wait()
