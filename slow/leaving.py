@@ -8,20 +8,19 @@ It takes a few minutes, so the gate doesn't run it. After `stet build`:
 import pathlib, sys
 
 sys.path.append(str(pathlib.Path(__file__).parent.parent / "test"))
-from support import add_photos, call, join, meanwhile, running_server, sql, timed_call
+from support import add_accounts, add_photos, analyze, call, join, meanwhile, running_server, sql, timed_call
 
 PHOTOS, SAVERS, MEMBERS = 20_000, 100, 2000
 
 
 def add_savers():
     """Each photo gets its savers from among the members, who each come first for a few."""
+    first = add_accounts(MEMBERS, 10**6)[0]
     sql(f"""
-        insert into account (name, allowance_bytes) select 'fan', 1000000 from generate_series(1, {MEMBERS});
         insert into save (member_id, photo_id, willing)
-          select (select min(id) from account where name = 'fan') + (photo.id * 7 + place * 19) % {MEMBERS},
-            photo.id, true
-          from generate_series(1, {SAVERS}) place, photo order by place, photo.id;
-        analyze account, photo, save, album, entry""")
+          select {first} + (photo.id * 7 + place * 19) % {MEMBERS}, photo.id, true
+          from generate_series(1, {SAVERS}) place, photo order by place, photo.id""")
+    analyze()
 
 
 def leave(ann, cy, photos):

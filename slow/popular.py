@@ -5,50 +5,31 @@ It takes a few minutes, so the gate doesn't run it. After `stet build`:
 
     DATA=$(mktemp -d) PORT=8090 PROGRAM=tmp/main kit/bin/with-database slow/popular.py
 """
-import contextlib, pathlib, sys, threading, time
-from concurrent.futures import ThreadPoolExecutor
+import pathlib, sys, time
 
 sys.path.append(str(pathlib.Path(__file__).parent.parent / "test"))
-from support import OPERATOR, call, join, running_server, sql, timed_call
+from support import OPERATOR, add_photos, add_saves, analyze, call, join, meanwhile, running_server, sql, timed_call
 
 PHOTOS, FANS, BYSTANDERS = 20_000, 100, 4
 
 
-def add_popular_member():
-    """Returns a new member. Each fan has saved all their photos, but has no room."""
-    holder = join("popular", PHOTOS)
-    sql(f"""
-        insert into photo (title, bytes, uploader_id, holder_id)
-          select 'popular', 1, {holder.id}, {holder.id} from generate_series(1, {PHOTOS});
-        update account set used_bytes = {PHOTOS} where id = {holder.id};
-        insert into save (member_id, photo_id, willing)
-          select account.id, photo.id, true from account, photo
-          where name in ('fan', 'popular') and holder_id = {holder.id} order by 1, 2;
-        analyze account, photo, save, album, entry""")
-    return holder
+def add_popular_member(fans):
+    """Each fan has saved all the new member's photos, but has no room."""
+    member = join("popular", PHOTOS)
+    add_saves([fan.id for fan in fans], add_photos(member, PHOTOS, title="popular"))
+    analyze()
+    return member
 
 
-@contextlib.contextmanager
-def while_others_upload():
-    done = threading.Event()
+def uploads_by_others():
+    def upload_as(member):
+        return lambda: call(member, "POST", "/photos", {"title": "x", "bytes": 1}, [201])
 
-    def upload(member):
-        while not done.wait(0.5):
-            call(member, "POST", "/photos", {"title": "x", "bytes": 1}, [201])
-
-    with ThreadPoolExecutor(BYSTANDERS) as pool:
-        uploads = [pool.submit(upload, join("bystander", 10**6)) for _ in range(BYSTANDERS)]
-        try:
-            yield
-        finally:
-            done.set()
-        for each in uploads:
-            each.result()
+    return [upload_as(join("bystander", 10**6)) for _ in range(BYSTANDERS)]
 
 
-def withdraw_everything(fan):
-    leaver = add_popular_member()
-    with while_others_upload():
+def withdraw_everything(fan, leaver):
+    with meanwhile(uploads_by_others(), 0.5):
         assert timed_call(leaver, "DELETE", "/me?others=withdraw")["removed"] == PHOTOS
         assert timed_call(fan, "GET", "/saved")["items"] == []
 
@@ -58,10 +39,10 @@ def withdraw_everything(fan):
             time.sleep(1)
 
 
-def rescue_one_at_a_time(fan):
+def rescue_one_at_a_time(fan, leaver):
     """The fan has room for one of the photos in grace, and deleting that makes room for the next."""
-    leaver, allowance = add_popular_member(), f"/accounts/{fan.id}/allowance"
-    with while_others_upload():
+    allowance = f"/accounts/{fan.id}/allowance"
+    with meanwhile(uploads_by_others(), 0.5):
         assert timed_call(leaver, "DELETE", "/me?others=keep")["in_grace"] == PHOTOS
         first = timed_call(fan, "GET", "/saved/at-risk")["items"][0]["id"]
         assert timed_call(OPERATOR, "PUT", allowance, {"allowance_bytes": 1})["used_bytes"] == 1
@@ -77,21 +58,21 @@ def rescue_one_at_a_time(fan):
 
 def lower_limit(fan):
     """Each of the fan's photos is offered to the other fans, but none of them has room."""
-    with while_others_upload():
+    with meanwhile(uploads_by_others(), 0.5):
         reply = timed_call(fan, "PUT", "/me/inherit-limit", {"inherit_limit_bytes": 0})
         assert (reply["handed_over"], reply["inherited_bytes"]) == (0, PHOTOS - 5), reply
 
 
 def leave_as_heir(fan):
     """The fan has inherited all that they hold, so each photo is offered to the other fans."""
-    with while_others_upload():
+    with meanwhile(uploads_by_others(), 0.5):
         outcome = timed_call(fan, "DELETE", "/me?others=withdraw")
         assert outcome == {"handed_over": 0, "in_grace": PHOTOS - 5, "removed": 0}, outcome
 
 
 with running_server():
     fans = [join("fan", 0) for _ in range(FANS)]
-    withdraw_everything(fans[0])
-    rescue_one_at_a_time(fans[0])
+    withdraw_everything(fans[0], add_popular_member(fans))
+    rescue_one_at_a_time(fans[0], add_popular_member(fans))
     lower_limit(fans[0])
     leave_as_heir(fans[0])

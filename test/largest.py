@@ -2,29 +2,24 @@
 """Runs the built server with an account that's at every quota, and closes it under load. Then
 an heir with a full quota of inherited photos lowers their limit, and a corrected size rescues as
 many."""
-import contextlib, threading
-
-from support import OPERATOR, call, join, running_server, sql, timed_call
+from support import (
+    OPERATOR, add_accounts, add_photos, add_saves, analyze, call, join, meanwhile, running_server, sql, timed_call)
 
 PHOTOS, ALBUMS, ALBUM_SIZE, HEIRS, FANS = 20_000, 500, 1000, 5, 20_000
+LONGEST_TITLE = "📷" * 200
 
 
-def fill(ann, heirs):
+def fill(ann, heirs, fans):
     """Ann holds every photo, each heir has saved them all, and the fans have saved photo 1."""
+    photos = add_photos(ann, PHOTOS, title=LONGEST_TITLE)
+    add_saves([heir.id for heir in heirs], photos)
+    add_saves(fans, photos[:1])
+    analyze()
     sql(f"""
-        insert into photo (title, bytes, uploader_id, holder_id)
-          select repeat('📷', 200), 1, {ann.id}, {ann.id} from generate_series(1, {PHOTOS});
-        update account set used_bytes = {PHOTOS} where id = {ann.id};
-        insert into save (member_id, photo_id, willing)
-          select member, photo.id, true from generate_series({ann.id}, {heirs[-1].id}) member, photo order by 1;
-        insert into account (name, allowance_bytes) select 'fan', 0 from generate_series(1, {FANS});
-        insert into save (member_id, photo_id, willing) select id, 1, true from account where name = 'fan';
-        analyze account, photo, save, album, entry""")
-    sql(f"""
-        insert into album (member_id, title) select {ann.id}, repeat('📷', 200) from generate_series(1, {ALBUMS});
+        insert into album (member_id, title) select {ann.id}, '{LONGEST_TITLE}' from generate_series(1, {ALBUMS});
         insert into entry (member_id, album_id, photo_id, sort_key)
-          select {ann.id}, id, n, n from album, generate_series(1, {ALBUM_SIZE}) n;
-        analyze account, photo, save, album, entry""")
+          select {ann.id}, id, n, n from album, generate_series(1, {ALBUM_SIZE}) n""")
+    analyze()
 
 
 def check_quotas(ann):
@@ -48,29 +43,12 @@ def use_each_route(ann):
     timed_call(ann, "DELETE", "/albums/2", allowed=[204])
 
 
-@contextlib.contextmanager
-def while_writing(accounts, allowance):
-    """The accounts are written all the while, which conflicts with handovers to them."""
-    done, failures = threading.Event(), []
+def writes_to(members, allowance):
+    """Actions that write the members' accounts, as a handover to them does too."""
+    def write_to(member):
+        return lambda: call(OPERATOR, "PUT", f"/accounts/{member.id}/allowance", {"allowance_bytes": allowance})
 
-    def meddle(account):
-        try:
-            while not done.wait(0.05):
-                call(OPERATOR, "PUT", f"/accounts/{account.id}/allowance", {"allowance_bytes": allowance})
-        except AssertionError as failure:
-            failures.append(failure)
-
-    threads = [threading.Thread(target=meddle, args=(account,)) for account in accounts]
-    for thread in threads:
-        thread.start()
-    try:
-        yield
-    finally:
-        done.set()
-        for thread in threads:
-            thread.join()
-
-    assert not failures, failures
+    return [write_to(member) for member in members]
 
 
 def count_shared_out(savers, turn):
@@ -80,7 +58,7 @@ def count_shared_out(savers, turn):
 
 
 def close_under_load(ann, heirs):
-    with while_writing(heirs, 3000):
+    with meanwhile(writes_to(heirs, 3000), 0.05):
         outcome = timed_call(ann, "DELETE", "/me?others=keep")
 
     assert outcome == {"handed_over": 15_000, "in_grace": 4999, "removed": 0}, outcome
@@ -106,22 +84,17 @@ def set_limit(member, limit):
 def lower_limit_under_load():
     """The other savers' limits have room for three quarters of what the heir holds."""
     heir, savers = join("saver", 10**15), [join("saver", 10**15) for _ in range(HEIRS)]
-    sql(f"""
-        insert into photo (title, bytes, holder_id)
-          select repeat('📷', 200), 1, {heir.id} from generate_series(1, {PHOTOS});
-        update account set used_bytes = {PHOTOS} where id = {heir.id};
-        update account set inherit_limit_bytes = 3000 where id > {heir.id};
-        insert into save (member_id, photo_id, willing)
-          select account.id, photo.id, true from account, photo
-          where name = 'saver' and holder_id = {heir.id} order by 1;
-        analyze account, photo, save, album, entry""")
+    photos = add_photos(heir, PHOTOS, "inherited", LONGEST_TITLE)
+    for saver in savers:
+        call(saver, "PUT", "/me/inherit-limit", {"inherit_limit_bytes": 3000})
+    add_saves([saver.id for saver in savers], photos)
+    analyze()
 
-    with while_writing(savers, 10**15):
+    with meanwhile(writes_to(savers, 10**15), 0.05):
         assert set_limit(heir, 0) == (15_000, 5000)
 
     # The newest went first, to the earliest saver.
-    newest = sql("select max(id) from photo")
-    assert count_shared_out(savers, f"{newest} - id") == 15_000
+    assert count_shared_out(savers, f"{photos[-1]} - id") == 15_000
     assert timed_call(heir, "GET", "/saved/at-risk")["items"] == []
 
     # The first saver takes the rest, and then the heir's limit keeps what they give up in grace.
@@ -141,38 +114,33 @@ def correct_sizes_under_load():
     member = join("member", 10**15)
     own = timed_call(member, "POST", "/photos", {"title": "x", "bytes": 1}, [201])["id"]
     set_size(own, 10**15)
-    sql(f"""
-        insert into photo (title, bytes, grace_ends_at)
-          select repeat('📷', 200), 1, now() + '1 day' from generate_series(2, {PHOTOS});
-        insert into save (member_id, photo_id, willing) select {member.id}, id, true from photo where id > {own};
-        analyze account, photo, save, album, entry""")
+    add_photos(member, PHOTOS - 1, "in grace", LONGEST_TITLE)
+    analyze()
 
-    with while_writing([member], 10**15):
+    with meanwhile(writes_to([member], 10**15), 0.05):
         set_size(own, 1)
     rescuer = timed_call(member, "GET", "/me")
     assert (rescuer["used_bytes"], rescuer["inherited_bytes"]) == (PHOTOS, PHOTOS - 1), rescuer
 
 
-def shrink_popular_photo():
+def shrink_popular_photo(fans):
     """Every fan has saved a photo in grace, and only the last in line has room for a byte."""
     photo = int(sql("insert into photo (title, bytes, grace_ends_at) values ('x', 3, now() + '1 day') returning id"))
-    last = sql("select max(id) from account where name = 'fan'")
-    sql(f"""
-        insert into save (member_id, photo_id, willing)
-          select id, {photo}, true from account where name = 'fan' order by id;
-        update account set allowance_bytes = 1 where id = {last}""")
-    for size, holder in [(10**15, ""), (2, ""), (1, last)]:
+    add_saves(fans, [photo])
+    sql(f"update account set allowance_bytes = 1 where id = {fans[-1]}")
+    for size, holder in [(10**15, ""), (2, ""), (1, str(fans[-1]))]:
         set_size(photo, size)
         assert sql(f"select holder_id from photo where id = {photo}") == holder
 
 
 with running_server():
     ann, heirs = join("ann", 10**15), [join("heir", 3000) for _ in range(HEIRS)]
-    fill(ann, heirs)
+    fans = add_accounts(FANS, 0)
+    fill(ann, heirs, fans)
     check_quotas(ann)
     use_each_route(ann)
     close_under_load(ann, heirs)
     close_as_heir(heirs[0])
     lower_limit_under_load()
     correct_sizes_under_load()
-    shrink_popular_photo()
+    shrink_popular_photo(fans)

@@ -10,8 +10,18 @@ running_ports = []
 
 
 def sql(statements):
-    command = ["psql", os.environ["DATABASE_URL"], "-qAt", "-v", "ON_ERROR_STOP=1", "-c", statements]
-    return subprocess.run(command, check=True, stdout=subprocess.PIPE, text=True).stdout.strip()
+    """Runs them in one transaction. They go by standard input, since they may list thousands of ids."""
+    command = ["psql", os.environ["DATABASE_URL"], "-qAt", "-v", "ON_ERROR_STOP=1", "-1", "-f", "-"]
+    return subprocess.run(command, input=statements, check=True, stdout=subprocess.PIPE, text=True).stdout.strip()
+
+
+def sql_ids(statements):
+    return sorted(int(each) for each in sql(statements).split())
+
+
+def analyze():
+    """Postgres plans badly until it has seen rows that were added in bulk."""
+    sql("analyze account, photo, save, album, entry")
 
 
 def send(caller, method, path, body=None):
@@ -47,15 +57,35 @@ def join(name, allowance):
     return Caller(account, call(OPERATOR, "POST", f"/accounts/{account}/token", allowed=[201])["token"])
 
 
-def add_photos(member, count):
-    """Gives the member that many more uploads of a byte each, and returns their ids."""
-    return [int(photo) for photo in sql(f"""
-        update account set used_bytes = used_bytes + {count} where id = {member.id};
+def add_accounts(count, allowance):
+    """Adds accounts that never call the server, and returns their ids."""
+    return sql_ids(f"""
+        insert into account (name, allowance_bytes)
+          select 'fan', {allowance} from generate_series(1, {count}) returning id""")
+
+
+def add_photos(member, count, standing="uploaded", title="x"):
+    """Gives the member that many more photos of a byte each, saved and willing. Returns their ids."""
+    uploader, holder, deadline = {
+        "uploaded": (member.id, member.id, "null"),
+        "inherited": ("null", member.id, "null"),
+        "in grace": ("null", "null", "now() + '1 day'"),
+    }[standing]
+    return sql_ids(f"""
+        update account set used_bytes = used_bytes + {count} where id = {holder};
         with added as (
-          insert into photo (title, bytes, uploader_id, holder_id)
-            select 'x', 1, {member.id}, {member.id} from generate_series(1, {count}) returning id)
+          insert into photo (title, bytes, uploader_id, holder_id, grace_ends_at)
+            select '{title}', 1, {uploader}, {holder}, {deadline} from generate_series(1, {count}) returning id)
         insert into save (member_id, photo_id, willing)
-          select {member.id}, id, true from added returning photo_id""").split()]
+          select {member.id}, id, true from added returning photo_id""")
+
+
+def add_saves(accounts, photos):
+    """Each account saves all the photos and is willing. They're in line in the order of their ids."""
+    sql(f"""
+        insert into save (member_id, photo_id, willing)
+          select account, photo, true from unnest(array{accounts}) account, unnest(array{photos}) photo
+          order by account, photo""")
 
 
 def place_all(member, album, places, in_flight):
