@@ -2,7 +2,7 @@ import keys { KeyChecks, Keys }
 import tasks
 import server/scenarios
 import server/test_db
-import ./scene { commit, join, test_keys, with_server }
+import ./scene { join, test_keys, with_server }
 
 with scenarios
 with Keys, KeyChecks = test_keys()
@@ -92,21 +92,11 @@ test "two moves that are sent at once are both made" {
   })
 }
 
-// Ann is account 1, and her album has the photos with ids from 1001 to 1999.
-const all_but_full: Sql = """
-  with photos as (
-    insert into photo (id, title, bytes, uploader_id, holder_id)
-    select n, 'x', 1, 1, 1 from generate_series(1001, 1999) n returning id),
-  saves as (insert into save (member_id, photo_id, willing) select 1, id, true from photos),
-  charge as (update account set used_bytes = used_bytes + 999)
-  insert into entry (member_id, album_id, photo_id, sort_key) select 1, 1, id, id from photos
-  """
-
 test "of six photos that are added at once, only one gets an album's last place" {
   with_server(() => {
     ann = join("ann", 2000)
     (photos, album) = (List.filled_by(6, _ => ann.upload(1)), ann.add_album([]))
-    commit("{all_but_full}")
+    ann.add_entries(album, ann.add_photos(999, :uploaded))
 
     replies = tasks.map_index(6, at => ann.place(album, photos[at]))
     expect replies.count(reply => reply.status() == 409 and reply.text_at("code") == "album_full")

@@ -217,7 +217,8 @@ test "no reply depends on whether a photo that has gone has been removed yet" {
     _ = bo.set_cover(album, lost)
     _ = ann.delete(lost, "keep")
     move_clock(day * 30)
-    add_saved_photos(bo.id, 19_998, album, in_album: 999)
+    bo.add_entries(album, bo.add_photos(19_998, :in_grace(apart: 0s))[..999])
+    commit("analyze photo, save, entry")
 
     // The library wants someone who can tell the worlds apart, so Ann is willing in just one.
     _ = worlds.secretly_either(
@@ -230,17 +231,4 @@ test "no reply depends on whether a photo that has gone has been removed yet" {
       },
     )
   })
-}
-
-fn add_saved_photos(member: Int, count: Int, album: Int, in_album: Int) {
-  commit("""
-    with photos as (
-      insert into photo (title, bytes, grace_ends_at)
-      select 'x', 1, now() + {day} from generate_series(1, {count}) returning id),
-    saves as (
-      insert into save (member_id, photo_id, willing) select {member}, id, false from photos)
-    insert into entry (member_id, album_id, photo_id, sort_key)
-    select {member}, {album}, id, id from photos order by id limit {in_album}
-    """)
-  commit("analyze photo, save, entry")
 }

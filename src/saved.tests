@@ -1,6 +1,6 @@
 import keys { KeyChecks, Keys }
 import server/scenarios { day, move_clock }
-import ./scene { column, commit, join, test_keys, with_removal_held_up, with_server }
+import ./scene { column, join, test_keys, with_removal_held_up, with_server }
 
 with scenarios
 with Keys, KeyChecks = test_keys()
@@ -46,12 +46,7 @@ test "a photo that has gone frees its place among the saved photos, even before 
   with_removal_held_up(() => {
     (ann, bo) = (join("ann"), join("bo"))
     (first, second) = (ann.upload(1), ann.upload(1))
-    commit("""
-      with added as (
-        insert into photo (title, bytes, grace_ends_at)
-        select 'x', 1, now() + {day} * n from generate_series(1, 20000) n returning id)
-      insert into save (member_id, photo_id, willing) select {bo.id}, id, false from added
-      """)
+    _ = bo.add_photos(20_000, :in_grace(apart: day))
     expect bo.try_save(first, willing: false).text_at("code") == "too_many_saved"
 
     move_clock(day)

@@ -4,7 +4,7 @@ import json
 import keys { FakeKeys }
 import sql
 import server/db { Db, Schema }
-import server/scenarios { Reply, TestClient, as_user }
+import server/scenarios { Reply, TestClient, as_user, day }
 import server/test_db
 import ./database
 import ./main
@@ -140,3 +140,46 @@ pub fn Person.delete(self, photo: Int, others: Str) -> Reply {
 }
 
 pub fn Person.close(self, others: Str) -> Reply { @client.delete("/me?others={others}") }
+
+// ## Rows in bulk
+// These write to the database, for tests that need more than they have time to send.
+
+// Photos that are in grace go after a day, and each goes `apart` after the one before.
+pub type Standing = uploaded | inherited | in_grace(apart: Duration)
+
+// Adds photos of a byte each to this person's saves, and returns their ids. The person holds them,
+// or if they're in grace isn't willing to.
+pub fn Person.add_photos(self, count: Int, standing: Standing) -> List<Int> {
+  uploader: Int? = if standing is :uploaded { @id } else { none }
+  holder: Int? = if standing is :in_grace(_) { none } else { @id }
+  apart: Duration? = if standing is :in_grace(gap) { gap } else { none }
+  with db.Pool = db.new_pool(), Db = test_db.of_scene() {
+    db.transaction(tx => {
+      photos = tx.execute_all<Int>("""
+        insert into photo (title, bytes, uploader_id, holder_id, grace_ends_at)
+        select 'x', 1, {uploader}, {holder}, now() + {day} + {apart}::interval * (n - 1)
+        from generate_series(1, {count}) n returning id
+        """)
+      tx.execute("update account set used_bytes = used_bytes + {count} where id = {holder}")
+      tx.execute(@saves_of(photos, willing: holder is not none))
+      photos
+    })
+  }
+}
+
+pub fn Person.add_saves(self, photos: [Int], willing: Bool) { commit(@saves_of(photos, willing)) }
+
+fn Person.saves_of(self, photos: [Int], willing: Bool) -> sql.Statement {
+  """
+    insert into save (member_id, photo_id, willing)
+    select {@id}, unnest({photos}::bigint[]), {willing}
+    """
+}
+
+// Puts saved photos at the end of an album. They have to be newer than all that it has.
+pub fn Person.add_entries(self, album: Int, photos: [Int]) {
+  commit("""
+    insert into entry (member_id, album_id, photo_id, sort_key)
+    select {@id}, {album}, photo, photo from unnest({photos}::bigint[]) photo
+    """)
+}

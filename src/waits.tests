@@ -3,7 +3,7 @@
 import keys { KeyChecks, Keys }
 import tasks
 import server/scenarios { Reply, checkpoint, set_peer, wait }
-import ./scene { Person, commit, join, operator, set_size, test_keys, with_server }
+import ./scene { Person, join, operator, set_size, test_keys, with_server }
 
 with scenarios
 with Keys, KeyChecks = test_keys()
@@ -17,19 +17,6 @@ const photo_count = 10_000
 const writer_count = 20
 
 type Handover = close | close_as_heir | lower_limit
-
-// The holder has inherited the photos or uploaded them, and the heir has saved them all.
-fn add_photos(holder: Person, heir: Person, are_inherited: Bool) {
-  commit("""
-    with photos as (
-      insert into photo (title, bytes, uploader_id, holder_id)
-      select 'x', 1, case when not {are_inherited} then {holder.id} end, {holder.id}
-      from generate_series(1, {photo_count}) returning id),
-    charge as (update account set used_bytes = {photo_count} where id = {holder.id})
-    insert into save (member_id, photo_id, willing)
-    select member, id, true from photos, unnest(array[{holder.id}, {heir.id}]) member
-    """)
-}
 
 fn hand_over(holder: Person, how: Handover) -> Reply {
   match how {
@@ -100,7 +87,8 @@ test "a long handover succeeds while others write, fails none of them and holds 
     (holder, heir) = (join("holder", photo_count), join("heir", 2 * photo_count))
     popular = join("bystander").upload(1)
     writers = List.filled_by(writer_count, _ => new_writer(popular))
-    add_photos(holder, heir, are_inherited: how is not :close)
+    photos = holder.add_photos(photo_count, if how is :close { :uploaded } else { :inherited })
+    heir.add_saves(photos, willing: true)
 
     set_peer("sql", :slow(exchange))
     _ = tasks.all(
@@ -126,7 +114,7 @@ test "a close that runs out of time changes nothing, and a write that waited for
   set_time_limit(5m)
   with_server(() => {
     (holder, heir) = (join("holder", photo_count), join("heir", 2 * photo_count))
-    add_photos(holder, heir, are_inherited: false)
+    heir.add_saves(holder.add_photos(photo_count, :uploaded), willing: true)
 
     set_peer("sql", :slow(3s))
     ((closed, took), upload) = tasks.all(
