@@ -37,9 +37,9 @@ test "the chosen cover lasts while it's in the album, and then the first photo s
     expect ann.album(album) == ([a, b], b)
     expect ann.client.get("/albums").int_at("items.0.cover_photo_id") == b
 
-    expect ann.client.delete("/albums/{album}/photos/{b}").status() == 204
+    expect ann.take_out(album, b).status() == 204
     expect ann.album(album) == ([a], a)
-    _ = ann.client.delete("/albums/{album}/photos/{a}")
+    _ = ann.take_out(album, a)
     expect ann.album(album) == ([], none)
   })
 }
@@ -54,7 +54,7 @@ test "an album has only saved photos, and loses one that's no longer saved" {
     expect bo.place(hers, photo).status() == 404
     expect bo.place(his, photo).status() == 200
 
-    _ = bo.client.delete("/saved/{photo}")
+    _ = bo.unsave(photo)
     expect bo.album(his) == ([], none) and ann.album(hers) == ([photo], photo)
   })
 }
@@ -64,7 +64,7 @@ test "deleting an album leaves its photos saved" {
     ann = join("ann")
     photo = ann.upload(1)
     album = ann.add_album([photo])
-    expect ann.client.delete("/albums/{album}").status() == 204
+    expect ann.delete_album(album).status() == 204
     expect ann.client.get("/albums/{album}").status() == 404
     expect ann.status_of(photo) == "charged_to_you"
   })
@@ -143,7 +143,7 @@ test "a retried change to an album that has been deleted gets already_done" {
     ann = join("ann")
     (photo, album) = (ann.upload(1), ann.add_album([]))
     expect ann.with_key("place").place(album, photo).status() == 200
-    expect ann.client.delete("/albums/{album}").status() == 204
+    expect ann.delete_album(album).status() == 204
 
     again = ann.with_key("place").place(album, photo)
     expect again.status() == 409 and again.text_at("code") == "already_done"

@@ -3,7 +3,8 @@ import server/scenarios { becomes_true, day, kill, move_clock, start, wait }
 import server/test_db
 import server/two_worlds
 import ./scene {
-  column, commit, join, operator, test_keys, with_removal_held_up, with_server, with_server_after,
+  column, commit, join, operator, sign_in, test_keys, with_removal_held_up, with_server,
+  with_server_after,
 }
 
 with scenarios
@@ -65,7 +66,7 @@ test "changing one's mind keeps one's place in line, but dropping the photo lose
     bo.save(photo, willing: true)
     cy.save(photo, willing: false)
     di.save(photo, willing: true)
-    _ = bo.client.delete("/saved/{photo}")
+    _ = bo.unsave(photo)
     for saver in [bo, cy] { saver.save(photo, willing: true) }
 
     _ = ann.delete(photo, "keep")
@@ -96,9 +97,9 @@ test "a photo that nobody can take is in its grace period, until its last saver 
     expect [ann, bo, cy].all(person => person.used() == 0)
     expect bo.client.get("/saved/{photo}").is_time_near("grace_ends_at", day * 30)
 
-    _ = bo.client.delete("/saved/{photo}")
+    _ = bo.unsave(photo)
     expect cy.status_of(photo) == "at_risk"
-    _ = cy.client.delete("/saved/{photo}")
+    _ = cy.unsave(photo)
     expect test_db.rows("select id from photo").is_empty()
   })
 }
@@ -110,10 +111,10 @@ test "a photo in grace is rescued as soon as a saver is willing and has room" {
     for photo in [a, b, c] { bo.save(photo, willing: photo != c) }
     for photo in [b, a, c] { _ = ann.delete(photo, "keep") }
 
-    listed = bo.client.get("/saved/at-risk")
+    listed = bo.at_risk()
     expect column(listed, "items", "id") == [b, a, c]
     expect column(listed, "items", "bytes_short") == [4, 4, 0]
-    expect ann.client.get("/saved/at-risk").int_at("items.size") == 0
+    expect ann.count_at_risk() == 0
 
     expect bo.try_save(c, willing: true).text_at("status") == "charged_to_you"
 
@@ -123,7 +124,7 @@ test "a photo in grace is rescued as soon as a saver is willing and has room" {
 
     expect bo.set_allowance(10).int_at("used_bytes") == 6
     expect bo.set_allowance(11).int_at("used_bytes") == 11
-    expect bo.client.get("/saved/at-risk").int_at("items.size") == 0
+    expect bo.count_at_risk() == 0
   })
 }
 
@@ -164,7 +165,7 @@ test "a photo can't be seen or rescued once its time is up, even before its row 
     expect bo.set_cover(album, lost).status() == 404
     _ = bo.place(album, b, 2)
     expect bo.album(album) == ([a, b], a)
-    expect bo.client.get("/saved/at-risk").int_at("items.size") == 0
+    expect bo.count_at_risk() == 0
     expect test_db.rows("select id from photo").size == 3
   })
 }
@@ -181,7 +182,7 @@ test "a withdrawn photo can't be seen or rescued before its row is removed, even
     expect bo.set_allowance(9).int_at("used_bytes") == 0
     expect bo.try_save(photo, willing: true).status() == 404
     expect bo.album(album) == ([], none) and bo.status_of(photo) == "gone"
-    expect bo.client.get("/saved/at-risk").int_at("items.size") == 0
+    expect bo.count_at_risk() == 0
     expect test_db.rows("select id from photo").size == 1
   })
 }
@@ -198,9 +199,7 @@ test "a long line of savers is followed to its end, across batches" {
     end $$
     """
   with_server_after(setup, () => {
-    token = scene.operator().post("/accounts/1/token", "").text_at("token")
-    expect scene.with_token("ann", token).delete("/me?others=keep").body
-      == `{"handed_over":120,"in_grace":30,"removed":0}`
+    expect sign_in("ann", 1).close("keep").body == `{"handed_over":120,"in_grace":30,"removed":0}`
     expect test_db.rows("select id from photo where holder_id = id + 1").size == 120
   })
 }

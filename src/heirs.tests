@@ -5,7 +5,7 @@ import server/scenarios { Reply, day, move_clock }
 import server/test_db
 import ./database
 import ./main
-import ./scene { Person, column, join, operator, test_keys, with_server, with_token }
+import ./scene { column, join, operator, sign_in, test_keys, with_server }
 
 with scenarios
 with Keys, KeyChecks = test_keys()
@@ -55,7 +55,7 @@ test "closing with withdraw takes down the member's own uploads, and passes on t
     expect bo.close("withdraw").body == `{"handed_over":1,"in_grace":1,"removed":2}`
     expect bo.client.get("/me").status() == 401
     expect cy.used() == 30 and cy.standing(b) == ("charged_to_you", true)
-    at_risk = cy.client.get("/saved/at-risk")
+    at_risk = cy.at_risk()
     expect column(at_risk, "items", "id") == [c] and column(at_risk, "items", "bytes_short") == [20]
     expect cy.album(album) == ([b, c], b)
   })
@@ -153,8 +153,7 @@ const inherited_long_ago: Sql = """
 test "a photo that was inherited before heirs were limited can't be withdrawn either" {
   old_steps = database.Migrations.steps[..12]  // Those before heir_only_passes_on.
   test_db.run(main.main, old_steps, inserts: [inherited_long_ago], () => {
-    token = operator().post("/accounts/2/token", "").text_at("token")
-    (bo, harbor, own) = (Person { id: 2, client: with_token("bo", token) }, 1, 2)
+    (bo, harbor, own) = (sign_in("bo", 2), 1, 2)
     expect bo.standing(harbor) == ("charged_to_you", true)
     expect_not_the_uploader(bo.delete(harbor, "withdraw"))
     expect bo.standing(own) == ("charged_to_you", false)

@@ -5,7 +5,7 @@ import server/scenarios { Reply }
 import server/test_db
 import ./database
 import ./main
-import ./scene { Person, join, operator, test_keys, with_server, with_token }
+import ./scene { Person, join, operator, sign_in, test_keys, with_server }
 
 with scenarios
 with Keys, KeyChecks = test_keys()
@@ -29,7 +29,7 @@ fn outcome(reply: Reply) -> (Int?, Int, Int) {
 
 // `bytes_over_limit` and `bytes_short`, for the one photo of theirs that's at risk.
 fn shortfall(person: Person) -> (Int, Int) {
-  reply = person.client.get("/saved/at-risk")
+  reply = person.at_risk()
   expect reply.int_at("items.size") == 1
   (reply.int_at("items.0.bytes_over_limit"), reply.int_at("items.0.bytes_short"))
 }
@@ -154,9 +154,7 @@ test "a lower limit passes on the unwanted and then the newest, and they stay sa
 
     // Nobody else has saved D, so it stays.
     expect outcome(bo.set_limit(0)) == (0, 30, 1) and held(bo, all) == [d]
-    for saver in [bo, cy] {
-      expect saver.client.get("/saved/at-risk").int_at("items.size") == 0
-    }
+    for saver in [bo, cy] { expect saver.count_at_risk() == 0 }
 
     expect outcome(bo.remove_limit()) == (none, 30, 0)
     expect cy.delete(c, "keep").int_at("handed_over") == 1 and held(bo, all) == [c, d]
@@ -240,8 +238,7 @@ const before_limits: Sql = """
 test "a photo that was inherited before there were limits is passed on like any other" {
   old_steps = database.Migrations.steps[..13]  // Those before add_inherited_bytes.
   test_db.run(main.main, old_steps, inserts: [before_limits], () => {
-    token = operator().post("/accounts/2/token", "").text_at("token")
-    bo = Person { id: 2, client: with_token("bo", token) }
+    bo = sign_in("bo", 2)
     expect bo.used() == 50 and limit_and_inherited(bo.client.get("/me")) == (none, 30)
     lowered = bo.set_limit(29)
     expect outcome(lowered) == (29, 0, 1) and lowered.int_at("used_bytes") == 20

@@ -132,7 +132,7 @@ fn unsave(edit photo: Photo, who: Int, person: Person) {
     404
   }
 
-  expect person.client.delete("/saved/{photo.id}").status() == expected
+  expect person.unsave(photo.id).status() == expected
   if expected == 204 { photo.savers.retain(saver => saver.who != who) }
 }
 
@@ -199,7 +199,7 @@ fn add_album(edit model: Model, who: Int, person: Person) {
 
 fn delete_album(edit model: Model, at: Int, who: Int, person: Person) {
   is_theirs = model.albums[at].owner == who
-  reply = person.client.delete("/albums/{model.albums[at].id}")
+  reply = person.delete_album(model.albums[at].id)
   expect reply.status() == if is_theirs { 204 } else { 404 }
   if is_theirs { _ = model.albums.remove(at) }
 }
@@ -229,8 +229,7 @@ fn set_cover(edit album: Album, who: Int, person: Person, id: Int) {
 
 fn take_out(edit album: Album, who: Int, person: Person, id: Int) {
   may = album.owner == who and album.photos.has(id)
-  expect person.client.delete("/albums/{album.id}/photos/{id}").status()
-    == if may { 204 } else { 404 }
+  expect person.take_out(album.id, id).status() == if may { 204 } else { 404 }
   if may { album.photos.retain(other => other != id) }
 }
 

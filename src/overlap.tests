@@ -29,10 +29,10 @@ fn draw(edit rng: random.Rng, photos: [Int]) -> Change {
 fn send(owner: Person, album: Int, change: Change) -> Int {
   reply = match change {
     :place(photo, position) => owner.place(album, photo, position)
-    :remove(photo) => owner.client.delete("/albums/{album}/photos/{photo}")
+    :remove(photo) => owner.take_out(album, photo)
     :cover(photo) => owner.set_cover(album, photo)
-    :unsave(photo) => owner.client.delete("/saved/{photo}")
-    :delete_album => owner.client.delete("/albums/{album}")
+    :unsave(photo) => owner.unsave(photo)
+    :delete_album => owner.delete_album(album)
   }
 
   if reply.contains("already_done") { 200 } else { Int(reply.status()) }

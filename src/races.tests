@@ -67,7 +67,7 @@ test "two holders who leave at once, and an upload, can't all have the same room
     handed_over = hers.int_at("handed_over") + his.int_at("handed_over")
     expect (handed_over, upload.status()) is (1, 409) | (0, 201)
     expect heir.used() == 5
-    expect heir.client.get("/saved/at-risk").int_at("items.size") == 2 - handed_over
+    expect heir.count_at_risk() == 2 - handed_over
     handed_over == 1
   })
 }
@@ -279,8 +279,7 @@ test "a photo's last saver either drops it or inherits it, if its holder leaves 
     photo = ann.upload(5)
     bo.save(photo, willing: true)
 
-    (deleted, dropped) =
-      race(start, () => ann.delete(photo, "keep"), () => bo.client.delete("/saved/{photo}"))
+    (deleted, dropped) = race(start, () => ann.delete(photo, "keep"), () => bo.unsave(photo))
     is_inherited = dropped.status() == 409
     if is_inherited {
       expect deleted.int_at("handed_over") == 1 and bo.status_of(photo) == "charged_to_you"
@@ -301,8 +300,7 @@ test "a photo doesn't linger in grace if its last saver drops it just as its hol
     photo = ann.upload(5)
     bo.save(photo, willing: false)
 
-    (deleted, dropped) =
-      race(start, () => ann.delete(photo, "keep"), () => bo.client.delete("/saved/{photo}"))
+    (deleted, dropped) = race(start, () => ann.delete(photo, "keep"), () => bo.unsave(photo))
     expect (deleted.status(), dropped.status()) == (200, 204) and not is_stored(photo)
     deleted.int_at("in_grace") == 1
   })
@@ -316,11 +314,8 @@ test "a photo doesn't linger in grace if its last two savers drop it at once" {
     for saver in [bo, cy] { saver.save(photo, willing: false) }
     _ = ann.delete(photo, "keep")
 
-    ((his, his_end), (hers, her_end)) = race(
-      start,
-      () => (bo.client.delete("/saved/{photo}"), date()),
-      () => (cy.client.delete("/saved/{photo}"), date()),
-    )
+    ((his, his_end), (hers, her_end)) =
+      race(start, () => (bo.unsave(photo), date()), () => (cy.unsave(photo), date()))
     expect (his.status(), hers.status()) == (204, 204) and not is_stored(photo)
     his_end < her_end
   })

@@ -34,9 +34,9 @@ test "a saver can drop a photo, but its holder has to delete it" {
     (ann, bo) = (join("ann"), join("bo"))
     photo = ann.upload(6)
     bo.save(photo, willing: false)
-    expect ann.client.delete("/saved/{photo}").text_at("code") == "you_hold_it"
-    expect bo.client.delete("/saved/{photo}").status() == 204
-    expect bo.client.delete("/saved/{photo}").status() == 404
+    expect ann.unsave(photo).text_at("code") == "you_hold_it"
+    expect bo.unsave(photo).status() == 204
+    expect bo.unsave(photo).status() == 404
     expect ann.status_of(photo) == "charged_to_you"
   })
 }

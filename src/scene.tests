@@ -37,7 +37,7 @@ pub fn commit(statement: sql.Statement) {
 }
 
 // It's more patient than the server, since a write may have to wait for a long handover.
-pub fn with_token(name: Str, token: Str) -> TestClient {
+fn with_token(name: Str, token: Str) -> TestClient {
   as_user(name).with_header("authorization", "Bearer {token}").with_timeout(15m)
 }
 
@@ -47,7 +47,11 @@ pub data Person { id: Int, client: TestClient }
 
 pub fn join(name: Str, allowance: Int = 100) -> Person {
   body = json.object().put("name", name).put("allowance_bytes", allowance).finish()
-  id = operator().post("/accounts", body).int_at("id")
+  sign_in(name, operator().post("/accounts", body).int_at("id"))
+}
+
+// For an account that's there already.
+pub fn sign_in(name: Str, id: Int) -> Person {
   token = operator().post("/accounts/{id}/token", "").text_at("token")
   Person { id, client: with_token(name, token) }
 }
@@ -98,6 +102,12 @@ pub fn Person.save(self, photo: Int, willing: Bool) {
   expect @try_save(photo, willing).status() == 200
 }
 
+pub fn Person.unsave(self, photo: Int) -> Reply { @client.delete("/saved/{photo}") }
+
+pub fn Person.at_risk(self) -> Reply { @client.get("/saved/at-risk") }
+
+pub fn Person.count_at_risk(self) -> Int { @at_risk().int_at("items.size") }
+
 // A photo's status among this person's saved photos, or "gone" if it isn't one.
 pub fn Person.status_of(self, photo: Int) -> Text {
   reply = @client.get("/saved/{photo}")
@@ -115,12 +125,18 @@ pub fn Person.place(self, album: Int, photo: Int, position: Int? = none) -> Repl
   @client.put("/albums/{album}/photos/{photo}", body.finish())
 }
 
+pub fn Person.take_out(self, album: Int, photo: Int) -> Reply {
+  @client.delete("/albums/{album}/photos/{photo}")
+}
+
 pub fn Person.add_album(self, photos: [Int]) -> Int {
   body = json.object().put("title", "of {@client.name}").finish()
   album = @client.post("/albums", body).int_at("id")
   for photo in photos { expect @place(album, photo).status() == 200 }
   album
 }
+
+pub fn Person.delete_album(self, album: Int) -> Reply { @client.delete("/albums/{album}") }
 
 pub fn Person.set_cover(self, album: Int, photo: Int) -> Reply {
   @client.put("/albums/{album}/cover", json.object().put("photo_id", photo).finish())

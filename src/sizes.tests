@@ -235,7 +235,7 @@ test "a photo in grace keeps its deadline, until a size fits the earliest willin
     move_clock(day * 29)
     for bytes in [1_000_000_000_000_000, 26] {
       correct(a, bytes)
-      at_risk = late.client.get("/saved/at-risk")
+      at_risk = late.at_risk()
       expect at_risk.text_at("items.0.grace_ends_at") == deadline
       expect at_risk.int_at("items.0.bytes_short") == bytes - 25
     }

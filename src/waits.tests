@@ -58,7 +58,7 @@ fn Writer.send(self, write: Write) -> Reply {
   match write {
     :upload => @person.try_upload(1)
     :save => @person.try_save(@saved, willing: false)
-    :unsave => @person.client.delete("/saved/{@saved}")
+    :unsave => @person.unsave(@saved)
     :delete_photo => @person.delete(@own, "keep")
     :correct_size => set_size(@own, 2)
     :set_limit => @person.set_limit(1)
@@ -67,8 +67,8 @@ fn Writer.send(self, write: Write) -> Reply {
     :add_album => @person.client.post("/albums", `{"title":"x"}`)
     :place => @person.place(@album, @saved, 1)
     :set_cover => @person.set_cover(@album, @own)
-    :take_out => @person.client.delete("/albums/{@album}/photos/{@own}")
-    :delete_album => @person.client.delete("/albums/{@album}")
+    :take_out => @person.take_out(@album, @own)
+    :delete_album => @person.delete_album(@album)
     :add_account => operator().post("/accounts", `{"name":"x","allowance_bytes":1}`)
     :replace_token => operator().post("/accounts/{@person.id}/token", "")
     :close => @person.close("keep")
