@@ -1,9 +1,16 @@
-// Sends the database the writes that a faulty route would, and expects it to refuse them.
+// Sends the database the writes that a faulty route would, and expects it to refuse them. Then
+// starts the server on databases that older builds left.
 import error
 import keys { KeyChecks, Keys }
 import sql
 import server/scenarios { day, move_clock }
-import ./scene { commit, join, test_keys, with_removal_held_up, with_server }
+import server/test_db
+import ./heirs { expect_not_the_uploader }
+import ./limits { limit_and_inherited, outcome }
+import ./main
+import ./scene {
+  column, commit, join, operator, sign_in, test_keys, with_removal_held_up, with_server,
+}
 
 with scenarios
 with Keys, KeyChecks = test_keys()
@@ -253,4 +260,49 @@ test "the database refuses a write that would break a rule about albums" {
 
 fn add_entry(member: Int, album: Int, photo: Int) -> sql.Statement {
   "insert into entry (member_id, album_id, photo_id, sort_key) values ({member}, {album}, {photo}, 9)"
+}
+
+// ## Older databases
+
+// Ann's Harbor has passed to Bo, with Cy next in line. Bo has an upload of his own too.
+const old_rows: Sql = """
+  do $$ begin
+  insert into account (name, allowance_bytes, used_bytes)
+    values ('ann', 100, 0), ('bo', 100, 50), ('cy', 100, 0);
+  insert into photo (title, bytes, uploader_id, holder_id)
+    values ('Harbor', 30, null, 2), ('Own', 20, 2, 2);
+  insert into save (member_id, photo_id, willing) values (2, 1, true), (3, 1, true), (2, 2, true);
+  end $$
+  """
+
+// The rows are stored before `step`, and the server runs that and the rest as it starts.
+fn with_rows_from_before(step: db.Step, scene: fn()) {
+  at = Migrations.steps.find_where(other => other.statement() == step.statement())
+    else panic("it's one of the steps")
+  test_db.run(main.main, Migrations.steps[..at], inserts: [old_rows], scene)
+}
+
+test "a photo that was inherited before heirs were limited can't be withdrawn either" {
+  with_rows_from_before(heir_only_passes_on, () => {
+    (bo, harbor, own) = (sign_in("bo", 2), 1, 2)
+    expect bo.standing(harbor) == ("charged_to_you", true)
+    expect_not_the_uploader(bo.delete(harbor, "withdraw"))
+    expect bo.standing(own) == ("charged_to_you", false)
+    expect bo.delete(own, "withdraw").int_at("removed") == 1
+  })
+}
+
+test "a photo that was inherited before the total was kept counts toward it" {
+  with_rows_from_before(add_inherited_bytes, () => {
+    expect column(operator().get("/accounts"), "items", "inherited_bytes") == [0, 30, 0]
+  })
+}
+
+test "a photo that was inherited before there were limits is passed on like any other" {
+  with_rows_from_before(add_inherited_bytes, () => {
+    bo = sign_in("bo", 2)
+    expect bo.used() == 50 and limit_and_inherited(bo.client.get("/me")) == (none, 30)
+    lowered = bo.set_limit(29)
+    expect outcome(lowered) == (29, 0, 1) and lowered.int_at("used_bytes") == 20
+  })
 }

@@ -1,16 +1,12 @@
 // What someone who has inherited a photo can do with it, and what's left to its uploader.
 import keys { KeyChecks, Keys }
-import sql
 import server/scenarios { Reply, day, move_clock }
-import server/test_db
-import ./database
-import ./main
-import ./scene { column, join, operator, sign_in, test_keys, with_server }
+import ./scene { column, join, operator, test_keys, with_server }
 
 with scenarios
 with Keys, KeyChecks = test_keys()
 
-fn expect_not_the_uploader(reply: Reply) {
+pub fn expect_not_the_uploader(reply: Reply) {
   expect reply.status() == 409 and reply.text_at("code") == "not_the_uploader"
   expect reply.text_at("error").contains("others=keep")
 }
@@ -135,35 +131,5 @@ test "an account shows how much of what it holds is inherited, to the operator t
     _ = bo.delete(own, "keep")
     _ = bo.delete(handed_over, "keep")
     expect column(operator().get("/accounts"), "items", "inherited_bytes") == [5, 30]
-  })
-}
-
-// The rows that the server used to leave once Ann's Harbor had passed to Bo, with Cy next in line.
-// Bo has an upload of his own too.
-const inherited_long_ago: Sql = """
-  do $$ begin
-  insert into account (name, allowance_bytes, used_bytes)
-    values ('ann', 100, 0), ('bo', 100, 31), ('cy', 100, 0);
-  insert into photo (title, bytes, uploader_id, holder_id)
-    values ('Harbor', 30, null, 2), ('Own', 1, 2, 2);
-  insert into save (member_id, photo_id, willing) values (2, 1, true), (3, 1, true), (2, 2, true);
-  end $$
-  """
-
-test "a photo that was inherited before heirs were limited can't be withdrawn either" {
-  old_steps = database.Migrations.steps[..12]  // Those before heir_only_passes_on.
-  test_db.run(main.main, old_steps, inserts: [inherited_long_ago], () => {
-    (bo, harbor, own) = (sign_in("bo", 2), 1, 2)
-    expect bo.standing(harbor) == ("charged_to_you", true)
-    expect_not_the_uploader(bo.delete(harbor, "withdraw"))
-    expect bo.standing(own) == ("charged_to_you", false)
-    expect bo.delete(own, "withdraw").int_at("removed") == 1
-  })
-}
-
-test "a photo that was inherited before the total was kept counts toward it" {
-  old_steps = database.Migrations.steps[..13]  // Those before add_inherited_bytes.
-  test_db.run(main.main, old_steps, inserts: [inherited_long_ago], () => {
-    expect column(operator().get("/accounts"), "items", "inherited_bytes") == [0, 30, 0]
   })
 }

@@ -1,17 +1,13 @@
 // A member's limit on how much they inherit.
 import keys { KeyChecks, Keys }
-import sql
 import server/scenarios { Reply }
-import server/test_db
-import ./database
-import ./main
-import ./scene { Person, join, operator, sign_in, test_keys, with_server }
+import ./scene { Person, join, operator, test_keys, with_server }
 
 with scenarios
 with Keys, KeyChecks = test_keys()
 
 // An account's `inherit_limit_bytes` and `inherited_bytes`.
-fn limit_and_inherited(reply: Reply) -> (Int?, Int) {
+pub fn limit_and_inherited(reply: Reply) -> (Int?, Int) {
   expect reply.status() == 200
   (reply.json_at("inherit_limit_bytes").to_int(), reply.int_at("inherited_bytes"))
 }
@@ -22,7 +18,7 @@ fn held(person: Person, photos: [Int]) -> List<Int> {
 }
 
 // The same two, and then `handed_over`.
-fn outcome(reply: Reply) -> (Int?, Int, Int) {
+pub fn outcome(reply: Reply) -> (Int?, Int, Int) {
   (limit, inherited) = limit_and_inherited(reply)
   (limit, inherited, reply.int_at("handed_over"))
 }
@@ -220,27 +216,5 @@ test "a retry of a limit gets the first reply, and passes nothing more on" {
     _ = cy.set_allowance(10)
     expect outcome(first) == (0, 5, 1) and bo.with_key("once").set_limit(0).body == first.body
     expect bo.inherited() == 5
-  })
-}
-
-// The rows that the server left before it had limits. Bo has uploaded 20 bytes, and has inherited
-// A, which Cy saved after him.
-const before_limits: Sql = """
-  do $$ begin
-  insert into account (name, allowance_bytes, used_bytes)
-    values ('ann', 100, 0), ('bo', 100, 50), ('cy', 100, 0);
-  insert into photo (title, bytes, uploader_id, holder_id)
-    values ('Own', 20, 2, 2), ('A', 30, null, 2);
-  insert into save (member_id, photo_id, willing) values (2, 1, true), (2, 2, true), (3, 2, true);
-  end $$
-  """
-
-test "a photo that was inherited before there were limits is passed on like any other" {
-  old_steps = database.Migrations.steps[..13]  // Those before add_inherited_bytes.
-  test_db.run(main.main, old_steps, inserts: [before_limits], () => {
-    bo = sign_in("bo", 2)
-    expect bo.used() == 50 and limit_and_inherited(bo.client.get("/me")) == (none, 30)
-    lowered = bo.set_limit(29)
-    expect outcome(lowered) == (29, 0, 1) and lowered.int_at("used_bytes") == 20
   })
 }
