@@ -3,7 +3,7 @@
 import keys { KeyChecks, Keys }
 import tasks
 import time
-import server/scenarios { checkpoint, move_clock, set_peer, wait }
+import server/scenarios { Reply, checkpoint, move_clock, set_peer, wait, wait_for }
 import server/test_db
 import ./scene { Person, join, set_size, test_keys, with_server }
 
@@ -363,11 +363,37 @@ test "a photo that's withdrawn while it's being saved isn't left among the saved
 
     (deleted, saved) =
       race(start, () => ann.delete(photo, "withdraw"), () => bo.try_save(photo, willing: true))
-    expect (deleted.int_at("removed"), saved.status()) is (1, 200 | 404 | 409)
-    if saved.status() == 409 { expect saved.text_at("code") == "already_done" }
-    expect bo.status_of(photo) == "gone" and bo.used() == 0
+    expect_not_left_saved(bo, photo, deleted, saved)
     saved.status() == 404
   })
+}
+
+// A save's reply is read after its commit. No start above fits a withdrawal between the two, so
+// here the database is slow until that commit, and then fast.
+test "a save gets already_done if its photo is withdrawn before its reply is read" {
+  with_server(() => {
+    (ann, bo) = (join("ann"), join("bo"))
+    photo = ann.upload(5)
+
+    set_peer("sql", :slow(2s))
+    (deleted, saved) = tasks.all(
+      () => {
+        wait_for(1m, () => test_db.rows("select id from save").size == 2)
+        set_peer("sql", :ok)
+        ann.delete(photo, "withdraw")
+      },
+      () => bo.try_save(photo, willing: true),
+    )
+
+    expect saved.status() == 409
+    expect_not_left_saved(bo, photo, deleted, saved)
+  })
+}
+
+fn expect_not_left_saved(saver: Person, photo: Int, deleted: Reply, saved: Reply) {
+  expect (deleted.int_at("removed"), saved.status()) is (1, 200 | 404 | 409)
+  if saved.status() == 409 { expect saved.text_at("code") == "already_done" }
+  expect saver.status_of(photo) == "gone" and saver.used() == 0
 }
 
 // The job that removes photos looks twice a second, so here the database is slow enough that a
