@@ -1,8 +1,8 @@
 // A plain model of the service. It's written from SPEC.md, README.md and NOTES.md, and calls none
 // of the server's code. A request's method returns the status that the server should give.
 //
-// requests.tests makes each request of both, views.tests compares what members then see, and
-// runs.tests draws the requests.
+// runs.tests has the tests. draws.tests draws their requests, requests.tests makes each of both the
+// server and the model, and views.tests compares what members then see.
 
 // Members, photos and albums go by their index in the model, unless a name says `id`. Someone new
 // takes over a leaver's index.

@@ -84,9 +84,10 @@ pub fn compare_pages(model: Model, who: Int, person: Person, limit: Int, uploade
 // ## Harms
 // These don't go by the model's answers.
 
-// What the members see that no change of a limit or a size may alter, and what it may only take
-// from.
-pub fn saves_and_risks(model: Model, people: [Person]) -> (List<List<Int>>, Set<Int>) {
+// `saves` has the ids in each member's saves, and in each album and its cover.
+pub data SavesAndRisks { saves: List<List<Int>>, at_risk: Set<Int> }
+
+pub fn saves_and_risks(model: Model, people: [Person]) -> SavesAndRisks {
   var saves = List<List<Int>>(), at_risk = Set<Int>()
   for person in people {
     saved = read_list<Saved>(person, "/saved?", 100)
@@ -100,10 +101,19 @@ pub fn saves_and_risks(model: Model, people: [Person]) -> (List<List<Int>>, Set<
     if cover is some(id) { saves.push([id]) }
   }
 
-  (saves, at_risk)
+  SavesAndRisks { saves, at_risk }
 }
 
-pub fn expect_charges_add_up(person: Person) {
+// A change of a limit or a size mustn't alter anyone's saves or albums, put a photo at risk or
+// leave a charge wrong. Returns how many photos it rescued.
+pub fn expect_no_harm_since(before: SavesAndRisks, model: Model, people: [Person]) -> Int {
+  after = saves_and_risks(model, people)
+  expect after.saves == before.saves and before.at_risk.has_all(after.at_risk)
+  for person in people { expect_charges_add_up(person) }
+  before.at_risk.size - after.at_risk.size
+}
+
+fn expect_charges_add_up(person: Person) {
   held = read_list<Saved>(person, "/saved?", 100).filter(photo => photo.status == "charged_to_you")
   account = person.client.get("/me")
   expect held.sum(photo => photo.bytes) == account.int_at("used_bytes")
